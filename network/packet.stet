@@ -1,0 +1,14 @@
+import /scenario { PacketBytes }
+
+// The call or transfer that a packet belongs to, by its position in the scenario.
+pub type Flow = call(Size) | transfer(Size)
+
+pub data Packet {
+  flow: Flow,
+  // Which part of its flow it carries, counting from 0. A part that's sent again keeps its number.
+  number: Size,
+  traffic_class: Size,
+  bytes: PacketBytes,
+  // When it was offered to the line.
+  offered_at: Duration,
+}

@@ -1,0 +1,64 @@
+import /scenario { PacketBytes }
+
+fn sharing(quantum: Positive) -> TrafficClass {
+  TrafficClass { service: :round_robin(quantum), queue_limit: 1000 }
+}
+
+fn Scheduler.offer(edit self, class: Size, bytes: PacketBytes, number: Size = 0) -> Bool {
+  @enqueue(Packet { flow: :call(0), number, traffic_class: class, bytes, offered_at: 0s })
+}
+
+fn Scheduler.fill(edit self, class: Size, count: Size, bytes: PacketBytes) {
+  for number in 0..count { expect @offer(class, bytes, number) }
+}
+
+fn Scheduler.next(edit self) -> Packet { @dequeue() else panic("a packet is queued") }
+
+fn Scheduler.next_classes(edit self, count: Size) -> List<Int> {
+  List.filled_by(count, _ => Int(@next().traffic_class))
+}
+
+test "a queue keeps its order, and refuses packets when it's full" {
+  var scheduler = Scheduler([TrafficClass { ..sharing(100), queue_limit: 2 }])
+  scheduler.fill(0, 2, 500)
+  expect not scheduler.offer(0, 1)
+  expect scheduler.next().number == 0
+  expect scheduler.next().number == 1
+  expect scheduler.dequeue() is none
+}
+
+test "a class carries what it didn't use into the next round" {
+  var scheduler = Scheduler([sharing(500), sharing(500)])
+  scheduler.fill(0, 9, 750)
+  scheduler.fill(1, 9, 250)
+  expect scheduler.next_classes(10) == [1, 1, 0, 1, 1, 0, 1, 1, 1, 1]
+}
+
+test "a class that goes idle loses its deficit" {
+  var scheduler = Scheduler([sharing(1000), sharing(1000)])
+  scheduler.fill(0, 1, 100)
+  scheduler.fill(1, 9, 1000)
+  expect scheduler.next_classes(4) == [0, 1, 1, 1]
+  scheduler.fill(0, 9, 500)
+  expect scheduler.next_classes(4) == [0, 0, 1, 0]
+}
+
+type Quantum = Int where 1 <= it <= 4000
+data Backlog { quantum: Quantum, bytes: PacketBytes }
+
+// This is Shreedhar and Varghese's bound: two busy classes are at most a round apart, plus the
+// packet that the one behind is saving up for.
+test "busy classes get bytes in proportion to their quanta" (backlogs: [Backlog; 3]) {
+  var scheduler = Scheduler(backlogs.map(backlog => sharing(backlog.quantum))), sent = [0; 3]
+  for class, backlog in backlogs { scheduler.fill(class, 100, backlog.bytes) }
+
+  for _ in 0..100 {
+    packet = scheduler.next()
+    sent[packet.traffic_class] += packet.bytes
+    for a, ahead in backlogs {
+      for b, behind in backlogs {
+        expect (sent[a] - ahead.quantum) * behind.quantum < (sent[b] + behind.bytes) * ahead.quantum
+      }
+    }
+  }
+}
