@@ -6,8 +6,17 @@ pub const max_packet_bytes = 1500
 pub type PacketBytes = Int where 1 <= it <= max_packet_bytes
 pub type Positive = Size where it >= 1
 
+// A century, which is far enough below a Duration's limit that sums of times are exact.
+pub const max_time = 876_600h
+
+// A length of time, or a moment counted from the start of the simulation. C gives it in
+// microseconds.
+pub type Time = Duration where 0s <= it <= max_time
+
 // How a class gets its turn on the line.
 pub type Service =
+  // Goes first, within the allowance. Of two priority classes, the one that's listed first wins.
+  | priority
   // Deficit round robin. The number is the quantum: the bytes that the class earns in each round.
   | round_robin(Positive)
 
@@ -16,3 +25,7 @@ pub data TrafficClass {
   // How many packets can wait. One that finds the queue full is dropped.
   queue_limit: Positive,
 }
+
+// What all the priority classes together may send while another class waits: in any stretch of
+// time, the burst plus the rate for that long.
+pub data Allowance { bits_per_second: Size, burst_bytes: Size }

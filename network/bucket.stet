@@ -1,0 +1,28 @@
+// The token bucket that holds priority traffic to its allowance.
+
+import /scenario { Allowance, PacketBytes, Time }
+
+// Amounts are in millionths of a bit, so that bits per second times microseconds is exact.
+pub const microbits_per_byte = 8_000_000
+
+pub type Bucket { pub readonly allowance: Allowance, credit: i128, pub readonly spent_at: Time }
+  where 0 <= credit <= capacity(allowance)
+
+pub fn capacity(allowance: Allowance) -> i128 { i128(allowance.burst_bytes) * microbits_per_byte }
+
+pub fn Bucket.full(allowance: Allowance) -> Bucket {
+  Bucket { allowance, credit: capacity(allowance), spent_at: 0s }
+}
+
+pub fn Bucket.credit_at(self, now: Time) -> i128 {
+  earned = i128(@allowance.bits_per_second) * (now.micros() - @spent_at.micros())
+  min(@credit + earned, capacity(@allowance))
+}
+
+// Returns false, and spends nothing, if there isn't enough credit.
+pub fn Bucket.spend(edit self, bytes: PacketBytes, now: Time) -> Bool {
+  left = @credit_at(now) - bytes * microbits_per_byte
+  if left < 0 { return false }
+  (@credit, @spent_at) = (left, now)
+  true
+}
