@@ -1,6 +1,6 @@
 // Keeps a queue for each class, and chooses the packet to send next.
 
-import ./bucket { Bucket }
+import ./bucket { Bucket, microbits_per_byte }
 import ./packet { Packet }
 import /scenario { Allowance, Positive, Service, Time, TrafficClass }
 
@@ -18,8 +18,16 @@ pub type Scheduler {
   turn: Size,
   pub readonly bucket: Bucket,
 }
+  claim every class, queue in @queues {
+    every packet in queue.packets.items() { packet.traffic_class == class }
+  }
 
 pub fn Scheduler.new(classes: [TrafficClass], allowance: Allowance) -> Scheduler {
+  claim result.class_count() == classes.size and result.bucket.allowance == allowance
+  claim every index, class in classes {
+    result.queued(index) == 0 and result.has_priority(index) == (class.service is :priority)
+  }
+
   Scheduler {
     queues: classes.map(class => Queue { service: class.service, limit: class.queue_limit }),
     turn: max(classes.size - 1, 0),
@@ -35,11 +43,25 @@ pub fn Scheduler.queued(self, class: Size) -> Size {
   @queues[class].packets.size
 }
 
-pub fn Scheduler.is_empty(self) -> Bool { @queues.all(queue => queue.packets.is_empty()) }
+pub spec fn Scheduler.has_priority(self, class: Int) -> Bool {
+  @queues.get(class) is some(queue) and queue.service is :priority
+}
+
+pub fn Scheduler.is_empty(self) -> Bool {
+  claim result == every class in 0..@class_count() { @queued(class) == 0 }
+
+  @queues.all(queue => queue.packets.is_empty())
+}
 
 // Returns false if the packet's queue is full.
 pub fn Scheduler.enqueue(edit self, packet: Packet) -> Bool {
   require packet.traffic_class < @class_count()
+
+  claim result == old (@queued(packet.traffic_class) < @queues[packet.traffic_class].limit)
+  claim @has_same_classes(old self) and identical(@bucket, old @bucket)
+  claim every class in 0..@class_count() {
+    @queued(class) == (old self).queued(class) + Int(result and class == packet.traffic_class)
+  }
 
   edit queue = @queues[packet.traffic_class]
   if queue.packets.size >= queue.limit { return false }
@@ -49,11 +71,30 @@ pub fn Scheduler.enqueue(edit self, packet: Packet) -> Bool {
 
 // Whether a class without priority has a packet queued.
 pub fn Scheduler.others_wait(self) -> Bool {
+  claim result == any class in 0..@class_count() { not @has_priority(class) and @queued(class) > 0 }
+
   @queues.any(queue => queue.service is not :priority and not queue.packets.is_empty())
 }
 
 // Priority traffic that holds nobody up doesn't use its allowance.
 pub fn Scheduler.dequeue(edit self, now: Time) -> Packet? {
+  // The line is never left idle while a packet waits, and only the packet that's returned leaves.
+  claim (result is none) == old @is_empty()
+  claim if result is some(packet) {
+    @is_without(packet, old self)
+  } else {
+    identical(self, old self)
+  }
+
+  // Credit is spent on just the priority packets that are sent while others wait.
+  claim @bucket.allowance == old @bucket.allowance
+  claim if result is some(packet) and @has_priority(packet.traffic_class) and old @others_wait() {
+    @bucket.spent_at == now
+      and @bucket.credit_at(now) == old @bucket.credit_at(now) - packet.bytes * microbits_per_byte
+  } else {
+    identical(@bucket, old @bucket)
+  }
+
   others_wait = @others_wait()
   if @queues.find_where(queue => queue.is_urgent()) is some(class) {
     edit packets = @queues[class].packets
@@ -64,11 +105,33 @@ pub fn Scheduler.dequeue(edit self, now: Time) -> Packet? {
 }
 
 fn Scheduler.dequeue_in_turn(edit self) -> Packet {
+  claim @is_without(result, old self) and not @has_priority(result.traffic_class)
+  claim identical(@bucket, old @bucket)
+
   loop {
+    invariant @has_same_classes(old self)
+    invariant every class, queue in @queues {
+      identical(queue.packets, (old @queues)[class].packets)
+    }
+
     if @queues[@turn].pop_within_deficit() is some(packet) { return packet }
     @turn = if @turn + 1 < @queues.size { @turn + 1 } else { 0 }
     @queues[@turn].begin_turn()
   }
+}
+
+pub spec fn Scheduler.has_same_classes(self, before: Scheduler) -> Bool {
+  @queues.size == before.queues.size
+    and every class, queue in @queues { queue.service == before.queues[class].service }
+}
+
+// Whether the packet's class has one packet fewer than it had, and the others have as many.
+pub spec fn Scheduler.is_without(self, packet: Packet, before: Scheduler) -> Bool {
+  @has_same_classes(before)
+    and packet.traffic_class < @class_count()
+    and every class in 0..@class_count() {
+      @queued(class) == before.queued(class) - Int(class == packet.traffic_class)
+    }
 }
 
 fn Queue.is_urgent(self) -> Bool { @service is :priority and not @packets.is_empty() }
