@@ -1,8 +1,8 @@
 // Rules that span many calls. Each function here makes the real calls, and its claim covers every
 // run of them.
 
-import ./network/bucket { capacity, microbits_per_byte }
-import ./network/packet { Packet }
+import ./network/bucket { capacity }
+import ./network/packet { Packet, microbits_per_byte }
 import ./network/scheduler { Scheduler }
 import ./scenario { Time }
 

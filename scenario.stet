@@ -13,6 +13,19 @@ pub const max_time = 876_600h
 // microseconds.
 pub type Time = Duration where 0s <= it <= max_time
 
+// From `start` up to, but not including, `start + duration`.
+pub data Outage { start: Time, duration: Time }
+
+pub data Link {
+  bits_per_second: Positive,
+  // How long a packet travels after its last bit is sent. A reply takes as long to come back.
+  delay: Time,
+  // They can be in any order, and can overlap.
+  outages: List<Outage> = [],
+}
+
+pub type LinkName = main | standby
+
 // How a class gets its turn on the line.
 pub type Service =
   // Goes first, within the allowance. Of two priority classes, the one that's listed first wins.

@@ -1,10 +1,9 @@
 // The token bucket that holds priority traffic to its allowance.
 
+import ./packet { microbits_per_byte }
 import /scenario { Allowance, PacketBytes, Time }
 
-// Amounts are in millionths of a bit, so that bits per second times microseconds is exact.
-pub const microbits_per_byte = 8_000_000
-
+// Its credit and its capacity are in millionths of a bit.
 pub type Bucket { pub readonly allowance: Allowance, credit: i128, pub readonly spent_at: Time }
   where 0 <= credit <= capacity(allowance)
 

@@ -1,7 +1,7 @@
 // Keeps a queue for each class, and chooses the packet to send next.
 
-import ./bucket { Bucket, microbits_per_byte }
-import ./packet { Packet }
+import ./bucket { Bucket }
+import ./packet { Packet, microbits_per_byte }
 import /scenario { Allowance, Positive, Service, Time, TrafficClass }
 
 type Queue {
