@@ -1,0 +1,134 @@
+// The branch's connection. One set of queues feeds whichever link is in use, a packet at a time.
+
+import ./packet { Packet }
+import ./scheduler { Scheduler }
+import ./wire { Wire }
+import /scenario { Allowance, Link, LinkName, Time, TrafficClass }
+
+// Where a class's packets are. `offered` is the sum of the others.
+pub data PacketCounts {
+  offered: Int,
+  delivered: Int,
+  dropped_by_queue: Int,
+  dropped_by_outage: Int,
+  queued: Int,
+  // Being sent, or on the way. One that an outage catches counts until it would have arrived.
+  in_flight: Int,
+}
+
+pub data Flight {
+  packet: Packet,
+  link: LinkName,
+  sent_at: Duration,
+  ends_at: Duration,
+  is_lost: Bool,
+}
+
+data Tally {
+  offered: Size = 0,
+  delivered: Size = 0,
+  dropped_by_queue: Size = 0,
+  dropped_by_outage: Size = 0,
+}
+
+// A link never reorders its packets, so the first flight is the next to end.
+data Route { wire: Wire, flights: Deque<Flight> = Deque() }
+
+pub type Line {
+  scheduler: Scheduler,
+  main: Route,
+  standby: Route,
+  // When the last bit of the latest packet leaves.
+  busy_until: Duration = 0s,
+  tallies: List<Tally>,
+}
+  claim @tallies.size == @scheduler.class_count()
+  // No packet goes missing.
+  claim every class, tally in @tallies {
+    tally.offered
+      == tally.delivered
+        + tally.dropped_by_queue
+        + tally.dropped_by_outage
+        + @scheduler.queued(class)
+        + @main.in_flight(class)
+        + @standby.in_flight(class)
+  }
+
+pub fn Line.new(main: Link, standby: Link, classes: [TrafficClass], allowance: Allowance) -> Line {
+  Line {
+    scheduler: Scheduler(classes, allowance),
+    main: Route { wire: Wire(main) },
+    standby: Route { wire: Wire(standby) },
+    tallies: List.filled(classes.size, Tally {}),
+  }
+}
+
+// Returns false if the packet is dropped, because its queue is full.
+pub fn Line.offer(edit self, packet: Packet) -> Bool {
+  claim every class, tally in @tallies {
+    tally.offered == (old @tallies)[class].offered + Int(class == packet.traffic_class)
+  }
+
+  is_queued = @scheduler.enqueue(packet)
+  edit tally = @tallies[packet.traffic_class]
+  tally.offered += 1
+  if not is_queued { tally.dropped_by_queue += 1 }
+  is_queued
+}
+
+// Returns when the next packet can leave, or none if no packet waits.
+pub fn Line.next_send(self, now: Time) -> Duration? {
+  if @scheduler.is_empty() { none } else { max(now, @busy_until) }
+}
+
+// Starts to send the packet whose turn it is.
+pub fn Line.send(edit self, link: LinkName, now: Time) {
+  require @next_send(now) == now
+
+  packet = @scheduler.dequeue(now) else panic("next_send found a packet")
+  edit route = if link is :main { @main } else { @standby }
+  @busy_until = now + route.wire.transmit(packet.bytes)
+  ends_at = @busy_until + route.wire.delay
+  is_lost = not route.wire.stays_up(now, ends_at)
+  route.flights.push_back(Flight { packet, link, sent_at: now, ends_at, is_lost })
+}
+
+// Returns the flight that ends next, on either link.
+pub fn Line.next_landing(self) -> Flight? {
+  on_main = @main.flights.first() else return @standby.flights.first()
+  on_standby = @standby.flights.first() else return on_main
+  if on_standby.ends_at < on_main.ends_at { on_standby } else { on_main }
+}
+
+// Ends the first flight on a link, which has to have one.
+pub fn Line.land(edit self, link: LinkName) -> Flight {
+  edit route = if link is :main { @main } else { @standby }
+  flight = route.flights.pop_front() else panic("next_landing found a flight on this link")
+  edit tally = @tallies[flight.packet.traffic_class]
+  if flight.is_lost { tally.dropped_by_outage += 1 } else { tally.delivered += 1 }
+  flight
+}
+
+// Returns none if there's no such class.
+pub fn Line.counts(self, class: Size) -> PacketCounts? {
+  claim (result is none) == (class >= @tallies.size)
+  claim if result is some(counts) { counts.add_up() }
+
+  tally = try @tallies.get(class)
+  PacketCounts {
+    offered: tally.offered,
+    delivered: tally.delivered,
+    dropped_by_queue: tally.dropped_by_queue,
+    dropped_by_outage: tally.dropped_by_outage,
+    queued: @scheduler.queued(class),
+    in_flight: @main.in_flight(class) + @standby.in_flight(class),
+  }
+}
+
+pub spec fn PacketCounts.add_up(self) -> Bool {
+  @offered == @delivered + @dropped_by_queue + @dropped_by_outage + @queued + @in_flight
+}
+
+fn Route.in_flight(self, class: Int) -> Int {
+  @flights.count(flight => flight.packet.traffic_class == class)
+}
