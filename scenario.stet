@@ -12,6 +12,7 @@ pub const max_time = 876_600h
 // A length of time, or a moment counted from the start of the simulation. C gives it in
 // microseconds.
 pub type Time = Duration where 0s <= it <= max_time
+pub type Interval = Time where it > 0s
 
 // From `start` up to, but not including, `start + duration`.
 pub data Outage { start: Time, duration: Time }
@@ -25,6 +26,18 @@ pub data Link {
 }
 
 pub type LinkName = main | standby
+
+// The router probes the main link at time 0 and after each interval, whichever link it's using. A
+// probe succeeds if the link stays up for its round trip, and that takes no longer than `timeout`.
+pub data Probing {
+  interval: Interval,
+  // It can't be longer than the interval, or the verdicts could come out of order.
+  timeout: Time,
+  // How many probes in a row have to fail before traffic moves to the standby link.
+  failures_to_leave: Positive,
+  // How many in a row have to succeed before it moves back.
+  successes_to_return: Positive,
+}
 
 // How a class gets its turn on the line.
 pub type Service =

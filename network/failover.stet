@@ -1,0 +1,54 @@
+// Chooses the link that traffic takes, from the results of the main link's probes.
+
+import ./wire { Wire }
+import /scenario { LinkName, Probing }
+
+pub type Failover {
+  pub readonly probing: Probing,
+  pub readonly link: LinkName = :main,
+  // How many probes in a row have favored the other link.
+  run: Size = 0,
+  // Whether each probe so far succeeded, oldest first.
+  pub readonly history: ProofOnly<List<Bool>> = proof_only([]),
+}
+  claim @run == final_run(@history, @link is :standby)
+
+// How many results at the end of the history are `outcome`.
+pub spec fn final_run(history: [Bool], outcome: Bool) -> Int {
+  last = history.last() else return 0
+  if last == outcome { final_run(history[..history.size - 1], outcome) + 1 } else { 0 }
+}
+
+pub fn Failover.new(probing: Probing) -> Failover { Failover { probing } }
+
+pub fn Failover.record(edit self, succeeded: Bool) {
+  claim @history == old @history + [succeeded] and @probing == old @probing
+
+  // Traffic moves when the required run is complete, and at no other time.
+  claim match old @link {
+    :standby => (@link is :main) == (final_run(@history, true) >= @probing.successes_to_return)
+    :main => (@link is :standby) == (final_run(@history, false) >= @probing.failures_to_leave)
+  }
+
+  // It never returns to the main link on a failed probe, or leaves it on a successful one.
+  claim if @link != old @link { (@link is :main) == succeeded }
+
+  @history = proof_only(@history + [succeeded])
+  is_on_main = @link is :main
+  @run = if succeeded == is_on_main { 0 } else { @run + 1 }
+  needed = if is_on_main { @probing.failures_to_leave } else { @probing.successes_to_return }
+  if @run >= needed {
+    @link = if is_on_main { :standby } else { :main }
+    @run = 0
+  }
+}
+
+// The router learns of a success when the reply comes, and of a failure at the timeout.
+pub data Probe { sent_at: Duration, known_at: Duration, succeeded: Bool }
+
+pub fn Failover.probe(self, main: Wire, sent_at: Duration) -> Probe {
+  reply_at = sent_at + main.delay * 2
+  deadline = sent_at + @probing.timeout
+  succeeded = reply_at <= deadline and main.stays_up(sent_at, reply_at)
+  Probe { sent_at, known_at: if succeeded { reply_at } else { deadline }, succeeded }
+}
