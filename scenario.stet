@@ -55,3 +55,23 @@ pub data TrafficClass {
 // What all the priority classes together may send while another class waits: in any stretch of
 // time, the burst plus the rate for that long.
 pub data Allowance { bits_per_second: Size, burst_bytes: Size }
+
+// A steady stream of speech, which is never sent again and never slows down.
+pub data Call {
+  // A position in the scenario's classes.
+  traffic_class: Size,
+  start: Time,
+  // It's rounded up to a whole number of packets.
+  duration: Time,
+  // Including headers. G.711 sends 200 bytes every 20 ms, and G.729 sends 60.
+  packet_bytes: PacketBytes,
+  packet_interval: Interval,
+  // Each packet is played this long after the phone sent it. One that arrives later isn't heard.
+  playout_delay: Time,
+}
+
+pub fn Call.packet_count(self) -> Size { @duration.micros().ceil_div(@packet_interval.micros()) }
+
+pub fn Call.spoken_at(self, number: Size) -> Duration { @start + @packet_interval * number }
+
+pub fn Call.played_at(self, number: Size) -> Duration { @spoken_at(number) + @playout_delay }
