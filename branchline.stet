@@ -1,1 +1,134 @@
 // Simulates calls and transfers that share a branch office's connection, one packet at a time.
+
+import ./agenda { Agenda }
+import ./network/failover { Failover, Probe }
+import ./network/line { Flight, Line, PacketCounts }
+import ./network/packet { Packet }
+import ./scenario { LinkName, Problem, Scenario, Time }
+import ./traffic/listener { CallReport, Listener }
+
+// Traffic moved from one link to the other.
+pub data Switch { at: Duration, to: LinkName }
+
+pub data ClassReport { packets: PacketCounts }
+
+type Event =
+  | probe_ends(Probe)
+  // A call's position, and the number of its next packet.
+  | call_speaks(Size, Size)
+
+// A scenario that has been run up to some time. The same scenario always gives the same results.
+pub type Simulation {
+  clock: Time = 0s,
+  agenda: Agenda<Event>,
+  line: Line,
+  failover: Failover,
+  switch_log: List<Switch> = [],
+  listeners: List<Listener>,
+}
+
+// Starts at time 0, on the main link. It keeps nothing that the scenario points to.
+export fn Simulation.new(scenario: Scenario) -> Simulation fails Problem {
+  scenario.validate()
+
+  var simulation = Simulation {
+    agenda: Agenda.new(),
+    line: Line(scenario.main, scenario.standby, scenario.classes, scenario.priority_allowance),
+    failover: Failover(scenario.probing),
+    listeners: scenario.calls.map(call => Listener(call)),
+  }
+
+  simulation.plan_probe(0s)
+  for index in 0..scenario.calls.size { simulation.plan_speech(index, 0) }
+  simulation
+}
+
+// Simulates everything up to and including `end`, and does nothing if that has been done already.
+// Running in several steps gives the same results as running in one.
+export fn Simulation.run_until(edit self, end: Time) {
+  loop {
+    landing = @line.next_landing()
+    event_at = @agenda.next_time() else panic("a probe is always under way")
+    at = earliest(earliest(event_at, landing?.ends_at), @line.next_send(@clock))
+    if at > end { break }
+    @clock = at
+
+    // Within one instant, sending comes last, so that it chooses among all that has been offered.
+    if landing is some(flight) and flight.ends_at == at {
+      @arrive(@line.land(flight.link))
+    } else if event_at == at {
+      @handle(@agenda.pop() else panic("next_time found an event"))
+    } else {
+      @line.send(@failover.link, @clock)
+    }
+  }
+
+  @clock = max(@clock, end)
+}
+
+export fn Simulation.now(self) -> Duration { @clock }
+
+// The link that packets are being sent on.
+export fn Simulation.active_link(self) -> LinkName { @failover.link }
+
+// Every move between the links so far, oldest first.
+export fn Simulation.switches(self) -> List<Switch> { @switch_log }
+
+// Returns the totals since time 0, or none if there's no such class.
+export fn Simulation.class_report(self, index: Size) -> ClassReport? {
+  // No packet goes missing.
+  claim if result is some(report) { report.packets.add_up() }
+
+  ClassReport { packets: try @line.counts(index) }
+}
+
+// Returns none if there's no such call.
+export fn Simulation.call_report(self, index: Size) -> CallReport? {
+  (try @listeners.get(index)).report(@clock)
+}
+
+fn earliest(time: Duration, other: Duration?) -> Duration { min(time, other else time) }
+
+fn Simulation.handle(edit self, event: Event) {
+  match event {
+    :probe_ends(probe) => @end_probe(probe)
+    :call_speaks(index, number) => @speak(index, number)
+  }
+}
+
+fn Simulation.arrive(edit self, flight: Flight) {
+  if flight.is_lost { return }
+  if flight.packet.flow is :call(index) { @listeners[index].receive(flight.packet.number, @clock) }
+}
+
+fn Simulation.plan_probe(edit self, at: Duration) {
+  probe = @failover.probe(@line.wire(:main), at)
+  @agenda.add(probe.known_at, :probe_ends(probe))
+}
+
+fn Simulation.end_probe(edit self, probe: Probe) {
+  before = @failover.link
+  @failover.record(probe.succeeded)
+  if @failover.link != before { @switch_log.push(Switch { at: @clock, to: @failover.link }) }
+  @plan_probe(probe.sent_at + @failover.probing.interval)
+}
+
+fn Simulation.plan_speech(edit self, index: Size, number: Size) {
+  call = @listeners[index].call
+  if number < call.packet_count() {
+    @agenda.add(call.spoken_at(number), :call_speaks(index, number))
+  }
+}
+
+fn Simulation.speak(edit self, index: Size, number: Size) {
+  call = @listeners[index].call
+  _ = @line.offer(Packet {
+    flow: :call(index),
+    number,
+    traffic_class: call.traffic_class,
+    bytes: call.packet_bytes,
+    offered_at: @clock,
+  })
+
+  @plan_speech(index, number + 1)
+}

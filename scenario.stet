@@ -75,3 +75,52 @@ pub fn Call.packet_count(self) -> Size { @duration.micros().ceil_div(@packet_int
 pub fn Call.spoken_at(self, number: Size) -> Duration { @start + @packet_interval * number }
 
 pub fn Call.played_at(self, number: Size) -> Duration { @spoken_at(number) + @playout_delay }
+
+pub data Scenario {
+  main: Link,
+  standby: Link,
+  probing: Probing,
+  classes: List<TrafficClass>,
+  priority_allowance: Allowance,
+  calls: List<Call> = [],
+}
+
+// A call or a transfer, by its position in the scenario.
+pub type Flow = call(Size) | transfer(Size)
+
+// Why a scenario was refused.
+pub type Problem =
+  | probe_timeout_too_long
+  | unknown_class(Flow)
+  // This priority traffic could never be sent while others wait, and would block its queue.
+  | packet_over_burst(Flow)
+
+// Says what's wrong, in words for the person who wrote the scenario.
+export fn Problem.message(self) -> Text {
+  match self {
+    :probe_timeout_too_long => "the probes' timeout is longer than their interval"
+    :unknown_class(flow) => "{flow.label()} has a class that isn't in the scenario"
+    :packet_over_burst(flow) => "{flow.label()} has packets larger than the priority burst"
+  }
+}
+
+fn Flow.label(self) -> Text {
+  match self {
+    :call(index) => "call {index}"
+    :transfer(index) => "transfer {index}"
+  }
+}
+
+pub fn Scenario.validate(self) {
+  if @probing.timeout > @probing.interval { fail Problem.probe_timeout_too_long }
+  for index, call in @calls {
+    @validate_flow(:call(index), call.traffic_class, call.packet_bytes)
+  }
+}
+
+fn Scenario.validate_flow(self, flow: Flow, traffic_class: Size, largest: PacketBytes) {
+  class = @classes.get(traffic_class) else fail Problem.unknown_class(flow)
+  if class.service is :priority and largest > @priority_allowance.burst_bytes {
+    fail Problem.packet_over_burst(flow)
+  }
+}

@@ -63,6 +63,10 @@ pub fn Line.new(main: Link, standby: Link, classes: [TrafficClass], allowance: A
   }
 }
 
+pub fn Line.wire(self, link: LinkName) -> read Wire {
+  if link is :main { @main.wire } else { @standby.wire }
+}
+
 // Returns false if the packet is dropped, because its queue is full.
 pub fn Line.offer(edit self, packet: Packet) -> Bool {
   claim every class, tally in @tallies {

@@ -1,10 +1,7 @@
-import /scenario { PacketBytes }
+import /scenario { Flow, PacketBytes }
 
 // Bits per second times microseconds is a whole number of these millionths of a bit.
 pub const microbits_per_byte = 8_000_000
-
-// The call or transfer that a packet belongs to, by its position in the scenario.
-pub type Flow = call(Size) | transfer(Size)
 
 pub data Packet {
   flow: Flow,
