@@ -3,8 +3,12 @@
 // The largest packet, with its headers, as on Ethernet.
 pub const max_packet_bytes = 1500
 
+// Each kind of number has its own type, since that's the name C is given when one is out of range.
 pub type PacketBytes = Int where 1 <= it <= max_packet_bytes
-pub type Positive = Size where it >= 1
+pub type LinkSpeed = Size where it >= 1
+pub type QueueLimit = Size where it >= 1
+pub type Quantum = Size where it >= 1
+pub type ProbeCount = Size where it >= 1
 
 // A century, which is far enough below a Duration's limit that sums of times are exact.
 pub const max_time = 876_600h
@@ -18,7 +22,7 @@ pub type Interval = Time where it > 0s
 pub data Outage { start: Time, duration: Time }
 
 pub data Link {
-  bits_per_second: Positive,
+  bits_per_second: LinkSpeed,
   // How long a packet travels after its last bit is sent. A reply takes as long to come back.
   delay: Time,
   // They can be in any order, and can overlap.
@@ -34,9 +38,9 @@ pub data Probing {
   // It can't be longer than the interval, or the verdicts could come out of order.
   timeout: Time,
   // How many probes in a row have to fail before traffic moves to the standby link.
-  failures_to_leave: Positive,
+  failures_to_leave: ProbeCount,
   // How many in a row have to succeed before it moves back.
-  successes_to_return: Positive,
+  successes_to_return: ProbeCount,
 }
 
 // How a class gets its turn on the line.
@@ -44,12 +48,12 @@ pub type Service =
   // Goes first, within the allowance. Of two priority classes, the one that's listed first wins.
   | priority
   // Deficit round robin. The number is the quantum: the bytes that the class earns in each round.
-  | round_robin(Positive)
+  | round_robin(Quantum)
 
 pub data TrafficClass {
   service: Service,
   // How many packets can wait. One that finds the queue full is dropped.
-  queue_limit: Positive,
+  queue_limit: QueueLimit,
 }
 
 // What all the priority classes together may send while another class waits: in any stretch of

@@ -2,11 +2,11 @@
 
 import ./bucket { Bucket }
 import ./packet { Packet, microbits_per_byte }
-import /scenario { Allowance, Positive, Service, Time, TrafficClass }
+import /scenario { Allowance, QueueLimit, Service, Time, TrafficClass }
 
 type Queue {
   service: Service,
-  limit: Positive,
+  limit: QueueLimit,
   packets: Deque<Packet> = Deque(),
   // The bytes that the class has earned in the round robin, and not yet sent.
   deficit: Int = 0,

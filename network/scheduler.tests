@@ -1,10 +1,10 @@
-import /scenario { PacketBytes }
+import /scenario { PacketBytes, Quantum }
 
 // It earns a byte each millisecond.
 const allowance = Allowance { bits_per_second: 8000, burst_bytes: 400 }
 const urgent = TrafficClass { service: :priority, queue_limit: 1000 }
 
-fn sharing(quantum: Positive) -> TrafficClass {
+fn sharing(quantum: Quantum) -> TrafficClass {
   TrafficClass { service: :round_robin(quantum), queue_limit: 1000 }
 }
 
@@ -49,8 +49,8 @@ test "a class that goes idle loses its deficit" {
   expect scheduler.next_classes(4) == [0, 0, 1, 0]
 }
 
-type Quantum = Int where 1 <= it <= 4000
-data Backlog { quantum: Quantum, bytes: PacketBytes }
+type SmallQuantum = Int where 1 <= it <= 4000
+data Backlog { quantum: SmallQuantum, bytes: PacketBytes }
 
 // This is Shreedhar and Varghese's bound: two busy classes are at most a round apart, plus the
 // packet that the one behind is saving up for.

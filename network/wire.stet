@@ -1,12 +1,12 @@
 // One link's timing: how long a packet takes to send, and whether an outage catches it.
 
 import ./packet { microbits_per_byte }
-import /scenario { Link, Outage, PacketBytes, Positive, Time }
+import /scenario { Link, LinkSpeed, Outage, PacketBytes, Time }
 
 data Downtime { start: Duration, end: Duration }
 
 pub type Wire {
-  bits_per_second: Positive,
+  bits_per_second: LinkSpeed,
   pub readonly delay: Time,
   // The outages, merged and in order.
   downtimes: List<Downtime>,

@@ -1,0 +1,103 @@
+// Tests what C sees of the library: the scenario going in, and reports and refusals coming out.
+#include "branchline.h"
+
+#include <assert.h>
+#include <stdio.h>
+#include <string.h>
+
+#define MS INT64_C(1000)
+#define SECONDS (1000 * MS)
+
+enum { VOICE, DATA };
+
+static branchline_TrafficClass classes[] = {
+  [VOICE] = {.service = {.kind = branchline_Service_priority}, .queue_limit = 20},
+  [DATA] = {.service = {.kind = branchline_Service_round_robin, .round_robin = 1500},
+            .queue_limit = 50},
+};
+
+static const branchline_Scenario office = {
+  .main = {.bits_per_second = 8000000, .delay = 10 * MS},
+  .standby = {.bits_per_second = 800000, .delay = 40 * MS},
+  .probing = {.interval = 1 * SECONDS, .timeout = 500 * MS,
+              .failures_to_leave = 2, .successes_to_return = 3},
+  .classes = {.data = classes, .size = 2},
+  .priority_allowance = {.bits_per_second = 240000, .burst_bytes = 3000},
+};
+
+static const branchline_Call minute_call = {
+  .traffic_class = VOICE, .duration = 60 * SECONDS, .packet_bytes = 200,
+  .packet_interval = 20 * MS, .playout_delay = 150 * MS,
+};
+
+static branchline_Simulation start(const branchline_Scenario *scenario) {
+  branchline_SimulationOrProblem made = branchline_Simulation_new(scenario);
+  assert(made.kind == branchline_SimulationOrProblem_ok);
+  return made.ok;
+}
+
+static void test_a_call_through_an_outage(void) {
+  branchline_Outage outage = {.start = 10 * SECONDS, .duration = 20 * SECONDS};
+  branchline_Call call = minute_call;
+  branchline_Scenario scenario = office;
+  scenario.main.outages = (branchline_OutageList){.data = &outage, .size = 1};
+  scenario.calls = (branchline_CallList){.data = &call, .size = 1};
+  branchline_Simulation simulation = start(&scenario);
+
+  // The simulation has its own copy, so the caller can reuse its memory.
+  memset(&outage, 0, sizeof outage);
+  memset(&call, 0, sizeof call);
+
+  branchline_Simulation_run_until(&simulation, 20 * SECONDS);
+  assert(branchline_Simulation_now(&simulation) == 20 * SECONDS);
+  assert(branchline_Simulation_active_link(&simulation) == branchline_LinkName_standby);
+  branchline_Simulation_run_until(&simulation, 120 * SECONDS);
+
+  branchline_SwitchList switches = branchline_Simulation_switches(&simulation);
+  assert(switches.size == 2);
+  assert(switches.data[1].at == 32020 * MS && switches.data[1].to == branchline_LinkName_main);
+  branchline_drop_SwitchList(&switches);
+
+  branchline_CallReportOrNone heard = branchline_Simulation_call_report(&simulation, 0);
+  assert(heard.is_some && heard.value.gaps.size == 1);
+  assert(heard.value.gaps.data[0].start == 10150 * MS);
+  assert(heard.value.gaps.data[0].duration == 1500 * MS);
+  branchline_drop_CallReportOrNone(&heard);
+
+  branchline_ClassReportOrNone voice = branchline_Simulation_class_report(&simulation, VOICE);
+  assert(voice.is_some && voice.value.packets.offered == 3000);
+  assert(voice.value.packets.delivered == 2925 && voice.value.packets.dropped_by_outage == 75);
+  assert(!branchline_Simulation_class_report(&simulation, 2).is_some);
+  branchline_drop_Simulation(&simulation);
+}
+
+static void test_an_unknown_class_is_refused(void) {
+  branchline_Call call = minute_call;
+  call.traffic_class = 2;
+  branchline_Scenario scenario = office;
+  scenario.calls = (branchline_CallList){.data = &call, .size = 1};
+
+  branchline_SimulationOrProblem made = branchline_Simulation_new(&scenario);
+  assert(made.kind == branchline_SimulationOrProblem_failed);
+  assert(made.failed.kind == branchline_Problem_unknown_class);
+
+  const char *expected = "call 0 has a class that isn't in the scenario";
+  branchline_Text message = branchline_Problem_message(&made.failed);
+  assert(message.size == strlen(expected) && memcmp(message.data, expected, message.size) == 0);
+  branchline_drop_Text(&message);
+}
+
+static void test_a_number_out_of_range_stops_the_call(void) {
+  branchline_Scenario scenario = office;
+  scenario.standby.bits_per_second = 0;
+  int status = branchline_TRY(NULL, branchline_Simulation_new(&scenario));
+  assert(status == branchline_PANICKED);
+  assert(strstr(branchline_stopped(), "LinkSpeed"));
+}
+
+int main(void) {
+  test_a_call_through_an_outage();
+  test_an_unknown_class_is_refused();
+  test_a_number_out_of_range_stops_the_call();
+  puts("The C tests passed.");
+}
