@@ -9,6 +9,7 @@ pub type LinkSpeed = Size where it >= 1
 pub type QueueLimit = Size where it >= 1
 pub type Quantum = Size where it >= 1
 pub type ProbeCount = Size where it >= 1
+pub type TransferBytes = Size where it >= 1
 
 // A century, which is far enough below a Duration's limit that sums of times are exact.
 pub const max_time = 876_600h
