@@ -1,0 +1,104 @@
+// The sending end of a transfer. It sends again what was lost, and slows down when that happens.
+//
+// As in QUIC (RFC 9002), each packet has a new serial number, even if its segment was sent before.
+// So an acknowledgment says exactly which packet arrived, and any earlier packet that's still
+// unacknowledged is taken to be lost.
+
+import ./segments { Segments }
+import ./timeout { Timeout }
+import ./window { Window }
+import /scenario { TransferBytes }
+
+pub data Transmission { serial: Size, segment: Size }
+
+pub data Ack {
+  of: Transmission,
+  // When the sender offered that packet, which the receiver echoes.
+  offered_at: Duration,
+  // The receiver's first missing segment, which makes up for acknowledgments that were lost.
+  first_missing: Size,
+}
+
+pub type Sender {
+  acked: Segments,
+  pub readonly packets_sent: Size = 0,
+  // How many segments have been sent at least once.
+  pub readonly segments_sent: Size = 0,
+  // The packets that are neither acknowledged nor given up for lost, oldest first.
+  outstanding: Deque<Transmission> = Deque(),
+  // The segments to send again.
+  lost: Heap<Size> = Heap(),
+  window: Window = Window(),
+  // Packets before this one were sent before the window last shrank, so they don't change it again.
+  recovery_serial: Size = 0,
+  timeout: Timeout = Timeout(),
+  pub readonly timeouts: Size = 0,
+  // When `time_out` is due. There's a deadline whenever a packet is outstanding.
+  pub readonly deadline: Duration? = none,
+}
+  claim (@deadline is none) == @outstanding.is_empty()
+
+pub fn Sender.new(total_bytes: TransferBytes) -> Sender { Sender { acked: Segments(total_bytes) } }
+
+// Returns the next packet to send, or none if the window is full or there's nothing to send.
+pub fn Sender.send(edit self, now: Duration) -> Transmission? {
+  claim if result is not none { @outstanding.size <= @window.packets }
+
+  if @outstanding.size >= @window.packets { return none }
+  transmission = Transmission { serial: @packets_sent, segment: try @take_next_segment() }
+  @packets_sent += 1
+  @outstanding.push_back(transmission)
+  if @deadline is none { @deadline = now + @timeout.duration }
+  transmission
+}
+
+pub fn Sender.acknowledge(edit self, ack: Ack, now: Duration) {
+  for segment in @acked.first_missing..ack.first_missing { @acked.add(segment) }
+  @acked.add(ack.of.segment)
+  @timeout.measure(now - ack.offered_at)
+
+  var has_new_loss = false
+  while @outstanding.first() is some(oldest) and oldest.serial <= ack.of.serial {
+    if not @acked.has(oldest.segment) {
+      @lost.push(oldest.segment, is_lower)
+      if oldest.serial >= @recovery_serial { has_new_loss = true }
+    }
+
+    @outstanding.pop_front()
+  }
+
+  if has_new_loss {
+    @window.halve()
+    @recovery_serial = @packets_sent
+  } else if ack.of.serial >= @recovery_serial {
+    @window.grow()
+  }
+
+  if @acked.is_complete() { @outstanding.clear() }
+  @deadline = if @outstanding.is_empty() { none } else { now + @timeout.duration }
+}
+
+// Gives up on every outstanding packet, since nothing was acknowledged by the deadline.
+pub fn Sender.time_out(edit self) {
+  claim @window.packets == 1
+
+  while @outstanding.pop_front() is some(oldest) { @lost.push(oldest.segment, is_lower) }
+  @deadline = none
+  @window.collapse()
+  @recovery_serial = @packets_sent
+  @timeout.back_off()
+  @timeouts += 1
+}
+
+fn Sender.take_next_segment(edit self) -> Size? {
+  // A segment that seemed lost may only have been late.
+  while @lost.pop(is_lower) is some(segment) {
+    if not @acked.has(segment) { return segment }
+  }
+
+  if @segments_sent == @acked.count() { return none }
+  @segments_sent += 1
+  @segments_sent - 1
+}
+
+fn is_lower(a: Size, b: Size) -> Bool { a < b }
