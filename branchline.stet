@@ -5,7 +5,10 @@ import ./network/failover { Failover, Probe }
 import ./network/line { Flight, Line, PacketCounts }
 import ./network/packet { Packet }
 import ./scenario { LinkName, Problem, Scenario, Time }
+import ./traffic/connection { Connection, TransferReport }
 import ./traffic/listener { CallReport, Listener }
+import ./traffic/segments
+import ./traffic/sender { Ack }
 
 // Traffic moved from one link to the other.
 pub data Switch { at: Duration, to: LinkName }
@@ -16,6 +19,10 @@ type Event =
   | probe_ends(Probe)
   // A call's position, and the number of its next packet.
   | call_speaks(Size, Size)
+  // Each of these begins with a transfer's position.
+  | transfer_starts(Size)
+  | ack_arrives(Size, Ack)
+  | alarm_rings(Size)
 
 // A scenario that has been run up to some time. The same scenario always gives the same results.
 pub type Simulation {
@@ -25,6 +32,7 @@ pub type Simulation {
   failover: Failover,
   switch_log: List<Switch> = [],
   listeners: List<Listener>,
+  connections: List<Connection>,
 }
 
 // Starts at time 0, on the main link. It keeps nothing that the scenario points to.
@@ -36,10 +44,15 @@ export fn Simulation.new(scenario: Scenario) -> Simulation fails Problem {
     line: Line(scenario.main, scenario.standby, scenario.classes, scenario.priority_allowance),
     failover: Failover(scenario.probing),
     listeners: scenario.calls.map(call => Listener(call)),
+    connections: scenario.transfers.map(transfer => Connection(transfer)),
   }
 
   simulation.plan_probe(0s)
   for index in 0..scenario.calls.size { simulation.plan_speech(index, 0) }
+  for index, transfer in scenario.transfers {
+    simulation.agenda.add(transfer.start, :transfer_starts(index))
+  }
+
   simulation
 }
 
@@ -87,18 +100,36 @@ export fn Simulation.call_report(self, index: Size) -> CallReport? {
   (try @listeners.get(index)).report(@clock)
 }
 
+// Returns none if there's no such transfer.
+export fn Simulation.transfer_report(self, index: Size) -> TransferReport? {
+  (try @connections.get(index)).report()
+}
+
 fn earliest(time: Duration, other: Duration?) -> Duration { min(time, other else time) }
 
 fn Simulation.handle(edit self, event: Event) {
   match event {
     :probe_ends(probe) => @end_probe(probe)
     :call_speaks(index, number) => @speak(index, number)
+    :transfer_starts(index) => @fill_window(index)
+    :ack_arrives(index, ack) => @acknowledge(index, ack)
+    :alarm_rings(index) => @check_deadline(index)
   }
 }
 
 fn Simulation.arrive(edit self, flight: Flight) {
   if flight.is_lost { return }
-  if flight.packet.flow is :call(index) { @listeners[index].receive(flight.packet.number, @clock) }
+  match flight.packet.flow {
+    :call(index) => @listeners[index].receive(flight.packet.number, @clock)
+    :transfer(index) => {
+      ack = @connections[index].receive(flight.packet, @clock)
+
+      // The reply goes back by the link that the packet came on.
+      wire = @line.wire(flight.link)
+      back_at = @clock + wire.delay
+      if wire.stays_up(@clock, back_at) { @agenda.add(back_at, :ack_arrives(index, ack)) }
+    }
+  }
 }
 
 fn Simulation.plan_probe(edit self, at: Duration) {
@@ -125,10 +156,52 @@ fn Simulation.speak(edit self, index: Size, number: Size) {
   _ = @line.offer(Packet {
     flow: :call(index),
     number,
+    serial: number,
     traffic_class: call.traffic_class,
     bytes: call.packet_bytes,
     offered_at: @clock,
   })
 
   @plan_speech(index, number + 1)
+}
+
+// Offers all that the transfer's window allows. As on a real network, the sender isn't told when a
+// queue drops a packet.
+fn Simulation.fill_window(edit self, index: Size) {
+  transfer = @connections[index].transfer
+  while @connections[index].sender.send(@clock) is some(transmission) {
+    _ = @line.offer(Packet {
+      flow: :transfer(index),
+      number: transmission.segment,
+      serial: transmission.serial,
+      traffic_class: transfer.traffic_class,
+      bytes: segments.packet_bytes(transfer.bytes, transmission.segment),
+      offered_at: @clock,
+    })
+  }
+
+  @set_alarm(index)
+}
+
+fn Simulation.acknowledge(edit self, index: Size, ack: Ack) {
+  @connections[index].sender.acknowledge(ack, @clock)
+  @fill_window(index)
+}
+
+// The deadline moves with every acknowledgment, nearly always later. So an alarm that's early is
+// left on the agenda, and set again when it rings.
+fn Simulation.set_alarm(edit self, index: Size) {
+  edit connection = @connections[index]
+  deadline = connection.sender.deadline else return
+  if connection.alarm is some(alarm) and alarm <= deadline { return }
+  connection.alarm = deadline
+  @agenda.add(deadline, :alarm_rings(index))
+}
+
+fn Simulation.check_deadline(edit self, index: Size) {
+  edit connection = @connections[index]
+  if connection.alarm != @clock { return }  // An earlier alarm has replaced this one.
+  connection.alarm = none
+  if connection.sender.deadline == @clock { connection.sender.time_out() }
+  @fill_window(index)
 }

@@ -1,4 +1,4 @@
-import ./scenario { Allowance, Call, Link, Outage, Probing, TrafficClass }
+import ./scenario { Allowance, Call, Link, Outage, Probing, TrafficClass, Transfer }
 import ./traffic/listener { Gap }
 
 const voice = 0
@@ -27,6 +27,8 @@ const minute_call = Call {
   playout_delay: 150ms,
 }
 
+const large_backup = Transfer { traffic_class: backup, start: 0s, bytes: 100_000_000 }
+
 fn Scenario.with_main_down(self, start: Time, duration: Time) -> Scenario {
   Scenario { ..self, main: Link { ..@main, outages: @main.outages + [Outage { start, duration }] } }
 }
@@ -42,6 +44,10 @@ fn Simulation.class(self, index: Size) -> ClassReport {
 }
 
 fn Simulation.call(self, index: Size) -> CallReport { @call_report(index) else panic("no call") }
+
+fn Simulation.transfer(self, index: Size) -> TransferReport {
+  @transfer_report(index) else panic("no transfer")
+}
 
 test "a call on a healthy line has no gaps" {
   simulation = Scenario { ..office, calls: [minute_call] }.run(2m)
@@ -81,6 +87,7 @@ test "time doesn't go back" {
 test "an empty scenario runs, and has nothing to report" {
   simulation = Scenario { ..office, classes: [] }.run(5s)
   expect simulation.class_report(0) is none and simulation.call_report(0) is none
+  expect simulation.transfer_report(0) is none
 }
 
 test "a scenario that contradicts itself is refused" {
@@ -98,4 +105,70 @@ test "a scenario that contradicts itself is refused" {
     priority_allowance,
     calls: [minute_call],
   }) fails :packet_over_burst(:call(0))
+}
+
+test "a transfer is refused for the same reasons as a call" {
+  stray = Transfer { ..large_backup, traffic_class: 3 }
+  expect Simulation(Scenario { ..office, transfers: [stray] }) fails :unknown_class(:transfer(0))
+
+  priority_allowance = Allowance { bits_per_second: 240_000, burst_bytes: 1499 }
+  urgent = Transfer { ..large_backup, traffic_class: voice }
+  expect Simulation(Scenario {
+    ..office,
+    priority_allowance,
+    transfers: [urgent],
+  }) fails :packet_over_burst(:transfer(0))
+}
+
+test "a small transfer takes the time to send it, plus the link's delay" {
+  request = Transfer { traffic_class: teller, start: 1s, bytes: 2000 }
+  report = Scenario { ..office, transfers: [request] }.run(1m).transfer(0)
+  expect report == TransferReport {
+    bytes_delivered: 2000,
+    duration: 2080us + 10ms,
+    packets_sent: 2,
+    packets_resent: 0,
+    timeouts: 0,
+  }
+}
+
+test "a packet that's delivered twice, because its reply was lost, counts once" {
+  request = Transfer { traffic_class: teller, start: 0s, bytes: 960 }
+  simulation = Scenario { ..office, transfers: [request] }.with_main_down(15ms, 1ms).run(1m)
+  expect simulation.class(teller).packets.delivered == 2
+  expect simulation.transfer(0) == TransferReport {
+    bytes_delivered: 960,
+    duration: 11ms,
+    packets_sent: 2,
+    packets_resent: 1,
+    timeouts: 1,
+  }
+}
+
+test "a backup keeps the line full, and backs off enough to lose few packets" {
+  report = Scenario { ..office, transfers: [large_backup] }.run(30s).transfer(0)
+  capacity = 30_000_000 * 1460 / 1500
+  expect capacity * 99 / 100 < report.bytes_delivered <= capacity
+  expect 0 < report.packets_resent < report.packets_sent / 100
+}
+
+test "on the standby link, calls within the allowance are clear, and the rest is shared 3 to 1" {
+  call = Call { ..minute_call, start: 2s }
+  transfers =
+    [teller, backup].map(traffic_class => Transfer { ..large_backup, traffic_class, start: 2s })
+  simulation =
+    Scenario { ..office, calls: [call, call, call], transfers }.with_main_down(0s, 1h).run(62s)
+
+  for index in 0..3 { expect simulation.call(index).gaps == [] }
+  quarter = (800_000 - 240_000) * 60 / 8 / 1500 / 4
+  expect (simulation.class(teller).packets.delivered - 3 * quarter).abs() <= 5
+  expect (simulation.class(backup).packets.delivered - quarter).abs() <= 5
+}
+
+test "a call beyond the allowance causes gaps only if other traffic wants the line" {
+  has_backup = each(false, true)
+  var scenario = office.with_main_down(0s, 1h)
+  scenario.calls = List.filled(4, Call { ..minute_call, start: 2s })
+  if has_backup { scenario.transfers.push(large_backup) }
+  expect scenario.run(20s).call(3).gaps.is_empty() == not has_backup
 }

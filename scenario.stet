@@ -1,5 +1,7 @@
 // What the caller supplies: the links, the classes and the traffic.
 
+import ./traffic/segments
+
 // The largest packet, with its headers, as on Ethernet.
 pub const max_packet_bytes = 1500
 
@@ -81,6 +83,16 @@ pub fn Call.spoken_at(self, number: Size) -> Duration { @start + @packet_interva
 
 pub fn Call.played_at(self, number: Size) -> Duration { @spoken_at(number) + @playout_delay }
 
+// Bytes that all have to arrive, as over TCP. A teller's request is a small one, and a backup is a
+// large one.
+pub data Transfer {
+  // A position in the scenario's classes.
+  traffic_class: Size,
+  start: Time,
+  // Not including headers, which add 40 bytes to each 1,460.
+  bytes: TransferBytes,
+}
+
 pub data Scenario {
   main: Link,
   standby: Link,
@@ -88,6 +100,7 @@ pub data Scenario {
   classes: List<TrafficClass>,
   priority_allowance: Allowance,
   calls: List<Call> = [],
+  transfers: List<Transfer> = [],
 }
 
 // A call or a transfer, by its position in the scenario.
@@ -120,6 +133,14 @@ pub fn Scenario.validate(self) {
   if @probing.timeout > @probing.interval { fail Problem.probe_timeout_too_long }
   for index, call in @calls {
     @validate_flow(:call(index), call.traffic_class, call.packet_bytes)
+  }
+
+  for index, transfer in @transfers {
+    @validate_flow(
+      :transfer(index),
+      transfer.traffic_class,
+      segments.packet_bytes(transfer.bytes, 0),
+    )
   }
 }
 

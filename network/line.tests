@@ -11,7 +11,14 @@ fn line_with(outages: List<Outage>) -> Line {
 }
 
 fn numbered(number: Size) -> Packet {
-  Packet { flow: :transfer(0), number, traffic_class: 0, bytes: 1000, offered_at: 0s }
+  Packet {
+    flow: :transfer(0),
+    number,
+    serial: number,
+    traffic_class: 0,
+    bytes: 1000,
+    offered_at: 0s,
+  }
 }
 
 test "a packet is counted in one place at each stage" {

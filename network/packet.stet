@@ -7,6 +7,8 @@ pub data Packet {
   flow: Flow,
   // Which part of its flow it carries, counting from 0. A part that's sent again keeps its number.
   number: Size,
+  // How many packets its flow sent before it.
+  serial: Size,
   traffic_class: Size,
   bytes: PacketBytes,
   // When it was offered to the line.

@@ -9,7 +9,14 @@ fn sharing(quantum: Quantum) -> TrafficClass {
 }
 
 fn Scheduler.offer(edit self, class: Size, bytes: PacketBytes, number: Size = 0) -> Bool {
-  @enqueue(Packet { flow: :call(0), number, traffic_class: class, bytes, offered_at: 0s })
+  @enqueue(Packet {
+    flow: :call(0),
+    number,
+    serial: number,
+    traffic_class: class,
+    bytes,
+    offered_at: 0s,
+  })
 }
 
 fn Scheduler.fill(edit self, class: Size, count: Size, bytes: PacketBytes) {

@@ -71,6 +71,23 @@ static void test_a_call_through_an_outage(void) {
   branchline_drop_Simulation(&simulation);
 }
 
+static void test_a_transfer_has_a_duration_once_it_has_arrived(void) {
+  branchline_Transfer request = {.traffic_class = DATA, .start = 1 * SECONDS, .bytes = 2000};
+  branchline_Scenario scenario = office;
+  scenario.transfers = (branchline_TransferList){.data = &request, .size = 1};
+  branchline_Simulation simulation = start(&scenario);
+
+  branchline_Simulation_run_until(&simulation, 1012 * MS);
+  branchline_TransferReportOrNone report = branchline_Simulation_transfer_report(&simulation, 0);
+  assert(report.is_some && report.value.bytes_delivered == 1460 && !report.value.duration.is_some);
+
+  branchline_Simulation_run_until(&simulation, 2 * SECONDS);
+  report = branchline_Simulation_transfer_report(&simulation, 0);
+  assert(report.value.bytes_delivered == 2000);
+  assert(report.value.duration.is_some && report.value.duration.value == 12080);
+  branchline_drop_Simulation(&simulation);
+}
+
 static void test_an_unknown_class_is_refused(void) {
   branchline_Call call = minute_call;
   call.traffic_class = 2;
@@ -97,6 +114,7 @@ static void test_a_number_out_of_range_stops_the_call(void) {
 
 int main(void) {
   test_a_call_through_an_outage();
+  test_a_transfer_has_a_duration_once_it_has_arrived();
   test_an_unknown_class_is_refused();
   test_a_number_out_of_range_stops_the_call();
   puts("The C tests passed.");
