@@ -1,6 +1,7 @@
 // Simulates calls and transfers that share a branch office's connection, one packet at a time.
 
 import ./agenda { Agenda }
+import ./delays { Delays, Histogram }
 import ./network/failover { Failover, Probe }
 import ./network/line { Flight, Line, PacketCounts }
 import ./network/packet { Packet }
@@ -13,7 +14,11 @@ import ./traffic/sender { Ack }
 // Traffic moved from one link to the other.
 pub data Switch { at: Duration, to: LinkName }
 
-pub data ClassReport { packets: PacketCounts }
+pub data ClassReport {
+  packets: PacketCounts,
+  // It covers the delivered packets, and is none until there is one.
+  delays: Delays?,
+}
 
 type Event =
   | probe_ends(Probe)
@@ -33,6 +38,8 @@ pub type Simulation {
   switch_log: List<Switch> = [],
   listeners: List<Listener>,
   connections: List<Connection>,
+  // One for each class.
+  histograms: List<Histogram>,
 }
 
 // Starts at time 0, on the main link. It keeps nothing that the scenario points to.
@@ -45,6 +52,7 @@ export fn Simulation.new(scenario: Scenario) -> Simulation fails Problem {
     failover: Failover(scenario.probing),
     listeners: scenario.calls.map(call => Listener(call)),
     connections: scenario.transfers.map(transfer => Connection(transfer)),
+    histograms: List.filled(scenario.classes.size, Histogram()),
   }
 
   simulation.plan_probe(0s)
@@ -92,7 +100,7 @@ export fn Simulation.class_report(self, index: Size) -> ClassReport? {
   // No packet goes missing.
   claim if result is some(report) { report.packets.add_up() }
 
-  ClassReport { packets: try @line.counts(index) }
+  ClassReport { packets: try @line.counts(index), delays: @histograms[index].summary() }
 }
 
 // Returns none if there's no such call.
@@ -119,10 +127,13 @@ fn Simulation.handle(edit self, event: Event) {
 
 fn Simulation.arrive(edit self, flight: Flight) {
   if flight.is_lost { return }
-  match flight.packet.flow {
-    :call(index) => @listeners[index].receive(flight.packet.number, @clock)
+  packet = flight.packet
+  @histograms[packet.traffic_class].add(@clock - packet.offered_at)
+
+  match packet.flow {
+    :call(index) => @listeners[index].receive(packet.number, @clock)
     :transfer(index) => {
-      ack = @connections[index].receive(flight.packet, @clock)
+      ack = @connections[index].receive(packet, @clock)
 
       // The reply goes back by the link that the packet came on.
       wire = @line.wire(flight.link)

@@ -53,6 +53,10 @@ test "a call on a healthy line has no gaps" {
   simulation = Scenario { ..office, calls: [minute_call] }.run(2m)
   expect simulation.call(0) == CallReport { packets_due: 3000 }
   expect simulation.class(voice).packets.delivered == 3000
+  expect simulation.class(voice).delays is some(delays)
+    and delays.min == 10.2ms
+    and delays.max == 10.2ms
+  expect simulation.class(teller).delays is none
   expect simulation.switches() == []
 }
 
@@ -160,6 +164,10 @@ test "on the standby link, calls within the allowance are clear, and the rest is
     Scenario { ..office, calls: [call, call, call], transfers }.with_main_down(0s, 1h).run(62s)
 
   for index in 0..3 { expect simulation.call(index).gaps == [] }
+
+  // At worst, a packet of speech waits 15ms for a full packet, and then goes last of the three.
+  expect simulation.class(voice).delays is some(delays) and delays.max <= 15ms + 2ms * 3 + 40ms
+
   quarter = (800_000 - 240_000) * 60 / 8 / 1500 / 4
   expect (simulation.class(teller).packets.delivered - 3 * quarter).abs() <= 5
   expect (simulation.class(backup).packets.delivered - quarter).abs() <= 5

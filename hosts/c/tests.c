@@ -67,6 +67,7 @@ static void test_a_call_through_an_outage(void) {
   branchline_ClassReportOrNone voice = branchline_Simulation_class_report(&simulation, VOICE);
   assert(voice.is_some && voice.value.packets.offered == 3000);
   assert(voice.value.packets.delivered == 2925 && voice.value.packets.dropped_by_outage == 75);
+  assert(voice.value.delays.is_some && voice.value.delays.value.max == 42 * MS);
   assert(!branchline_Simulation_class_report(&simulation, 2).is_some);
   branchline_drop_Simulation(&simulation);
 }
