@@ -20,6 +20,11 @@ pub data ClassReport {
   delays: Delays?,
 }
 
+// A packet is first queued or dropped. Once it has been sent, it's delivered or dropped.
+pub type Stage = queued | dropped_by_queue | sent(LinkName) | delivered | dropped_by_outage
+
+pub data PacketEvent { at: Duration, packet: Packet, stage: Stage }
+
 type Event =
   | probe_ends(Probe)
   // A call's position, and the number of its next packet.
@@ -40,6 +45,8 @@ pub type Simulation {
   connections: List<Connection>,
   // One for each class.
   histograms: List<Histogram>,
+  // What has happened to packets in the step that's under way.
+  unreported: List<PacketEvent> = [],
 }
 
 // Starts at time 0, on the main link. It keeps nothing that the scenario points to.
@@ -67,6 +74,12 @@ export fn Simulation.new(scenario: Scenario) -> Simulation fails Problem {
 // Simulates everything up to and including `end`, and does nothing if that has been done already.
 // Running in several steps gives the same results as running in one.
 export fn Simulation.run_until(edit self, end: Time) {
+  @watch_until(end, _ => {})
+}
+
+// Like `run_until`, and also tells `watch` all that happens to each packet, in order. `watch` must
+// not use the simulation.
+export fn Simulation.watch_until(edit self, end: Time, watch: fn(PacketEvent)) {
   loop {
     landing = @line.next_landing()
     event_at = @agenda.next_time() else panic("a probe is always under way")
@@ -80,8 +93,11 @@ export fn Simulation.run_until(edit self, end: Time) {
     } else if event_at == at {
       @handle(@agenda.pop() else panic("next_time found an event"))
     } else {
-      @line.send(@failover.link, @clock)
+      @note(@line.send(@failover.link, @clock), :sent(@failover.link))
     }
+
+    for event in @unreported { watch(event) }
+    @unreported.clear()
   }
 
   @clock = max(@clock, end)
@@ -125,9 +141,18 @@ fn Simulation.handle(edit self, event: Event) {
   }
 }
 
+fn Simulation.note(edit self, packet: Packet, stage: Stage) {
+  @unreported.push(PacketEvent { at: @clock, packet, stage })
+}
+
+fn Simulation.offer(edit self, packet: Packet) {
+  @note(packet, if @line.offer(packet) { :queued } else { :dropped_by_queue })
+}
+
 fn Simulation.arrive(edit self, flight: Flight) {
-  if flight.is_lost { return }
   packet = flight.packet
+  @note(packet, if flight.is_lost { :dropped_by_outage } else { :delivered })
+  if flight.is_lost { return }
   @histograms[packet.traffic_class].add(@clock - packet.offered_at)
 
   match packet.flow {
@@ -164,7 +189,7 @@ fn Simulation.plan_speech(edit self, index: Size, number: Size) {
 
 fn Simulation.speak(edit self, index: Size, number: Size) {
   call = @listeners[index].call
-  _ = @line.offer(Packet {
+  @offer(Packet {
     flow: :call(index),
     number,
     serial: number,
@@ -181,7 +206,7 @@ fn Simulation.speak(edit self, index: Size, number: Size) {
 fn Simulation.fill_window(edit self, index: Size) {
   transfer = @connections[index].transfer
   while @connections[index].sender.send(@clock) is some(transmission) {
-    _ = @line.offer(Packet {
+    @offer(Packet {
       flow: :transfer(index),
       number: transmission.segment,
       serial: transmission.serial,

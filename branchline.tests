@@ -180,3 +180,18 @@ test "a call beyond the allowance causes gaps only if other traffic wants the li
   if has_backup { scenario.transfers.push(large_backup) }
   expect scenario.run(20s).call(3).gaps.is_empty() == not has_backup
 }
+
+test "a watcher sees each stage of a packet" {
+  request = Transfer { traffic_class: teller, start: 900ms, bytes: 960 }
+  var simulation = Simulation(Scenario { ..office, transfers: [request] }.with_main_down(0s, 1h))
+  var seen = List<(Duration, Stage)>()
+  simulation.watch_until(1m, event => seen.push((event.at, event.stage)))
+  expect seen == [
+    (900ms, :queued),
+    (900ms, :sent(:main)),
+    (911ms, :dropped_by_outage),
+    (1900ms, :queued),
+    (1900ms, :sent(:standby)),
+    (1950ms, :delivered),
+  ]
+}

@@ -16,13 +16,7 @@ pub data PacketCounts {
   in_flight: Int,
 }
 
-pub data Flight {
-  packet: Packet,
-  link: LinkName,
-  sent_at: Duration,
-  ends_at: Duration,
-  is_lost: Bool,
-}
+pub data Flight { packet: Packet, link: LinkName, ends_at: Duration, is_lost: Bool }
 
 data Tally {
   offered: Size = 0,
@@ -85,8 +79,8 @@ pub fn Line.next_send(self, now: Time) -> Duration? {
   if @scheduler.is_empty() { none } else { max(now, @busy_until) }
 }
 
-// Starts to send the packet whose turn it is.
-pub fn Line.send(edit self, link: LinkName, now: Time) {
+// Starts to send the packet whose turn it is, and returns it.
+pub fn Line.send(edit self, link: LinkName, now: Time) -> Packet {
   require @next_send(now) == now
 
   packet = @scheduler.dequeue(now) else panic("next_send found a packet")
@@ -94,7 +88,8 @@ pub fn Line.send(edit self, link: LinkName, now: Time) {
   @busy_until = now + route.wire.transmit(packet.bytes)
   ends_at = @busy_until + route.wire.delay
   is_lost = not route.wire.stays_up(now, ends_at)
-  route.flights.push_back(Flight { packet, link, sent_at: now, ends_at, is_lost })
+  route.flights.push_back(Flight { packet, link, ends_at, is_lost })
+  packet
 }
 
 // Returns the flight that ends next, on either link.

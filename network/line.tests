@@ -24,9 +24,9 @@ fn numbered(number: Size) -> Packet {
 test "a packet is counted in one place at each stage" {
   var line = line_with([])
   for number in 0..5 { expect line.offer(numbered(number)) == (number < 3) }
-  line.send(:main, 0s)
+  _ = line.send(:main, 0s)
   expect line.next_send(0s) == 1ms
-  line.send(:main, 1ms)
+  _ = line.send(:main, 1ms)
   expect line.land(:main).ends_at == 6ms
   expect line.counts(0) == PacketCounts {
     offered: 5,
@@ -43,7 +43,7 @@ test "a packet is counted in one place at each stage" {
 test "an outage drops a packet that's already on its way" {
   var line = line_with([Outage { start: 3ms, duration: 1us }])
   expect line.offer(numbered(0))
-  line.send(:main, 0s)
+  _ = line.send(:main, 0s)
   expect line.land(:main).is_lost
   expect line.counts(0) is some(PacketCounts { delivered: 0, dropped_by_outage: 1, .. })
   expect line.next_send(6ms) is none and line.next_landing() is none
@@ -52,8 +52,8 @@ test "an outage drops a packet that's already on its way" {
 test "a packet on the main link overtakes one on the standby" {
   var line = line_with([])
   for number in 0..2 { expect line.offer(numbered(number)) }
-  line.send(:standby, 0s)
-  line.send(:main, 10ms)
+  _ = line.send(:standby, 0s)
+  _ = line.send(:main, 10ms)
   expect line.next_landing()?.ends_at == 16ms
   expect line.land(:main).packet.number == 1
   expect line.next_landing()?.ends_at == 60ms

@@ -89,6 +89,22 @@ static void test_a_transfer_has_a_duration_once_it_has_arrived(void) {
   branchline_drop_Simulation(&simulation);
 }
 
+static void add_bytes_sent(void *context, const branchline_PacketEvent *event) {
+  if (event->stage.kind == branchline_Stage_sent) *(int64_t *)context += event->packet.bytes;
+}
+
+static void test_a_watcher_sees_every_packet(void) {
+  branchline_Call call = minute_call;
+  branchline_Scenario scenario = office;
+  scenario.calls = (branchline_CallList){.data = &call, .size = 1};
+  branchline_Simulation simulation = start(&scenario);
+
+  int64_t bytes = 0;
+  branchline_Simulation_watch_until(&simulation, 120 * SECONDS, add_bytes_sent, &bytes);
+  assert(bytes == 3000 * 200);
+  branchline_drop_Simulation(&simulation);
+}
+
 static void test_an_unknown_class_is_refused(void) {
   branchline_Call call = minute_call;
   call.traffic_class = 2;
@@ -116,6 +132,7 @@ static void test_a_number_out_of_range_stops_the_call(void) {
 int main(void) {
   test_a_call_through_an_outage();
   test_a_transfer_has_a_duration_once_it_has_arrived();
+  test_a_watcher_sees_every_packet();
   test_an_unknown_class_is_refused();
   test_a_number_out_of_range_stops_the_call();
   puts("The C tests passed.");
