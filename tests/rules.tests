@@ -1,0 +1,172 @@
+// Tries the rules in NOTES.md on whole simulations. Each test works its answer out from the
+// scenario and from what a watcher saw, and uses none of the library's helpers.
+
+import ./sketches { Digit, Sketch, busy_time }
+import /branchline { PacketEvent, Simulation, Stage, Switch }
+import /scenario { Flow, Link, LinkName, Scenario, Time }
+
+data Watched { scenario: Scenario, simulation: Simulation, events: List<PacketEvent> }
+
+fn watch(sketch: Sketch, end: Time = busy_time) -> Watched {
+  scenario = sketch.scenario()
+  var simulation = Simulation(scenario), events = List<PacketEvent>()
+  simulation.watch_until(end, event => events.push(event))
+  Watched { scenario, simulation, events }
+}
+
+fn is_down(link: Link, first: Duration, last: Duration) -> Bool {
+  link.outages.any(
+    outage => max(first, outage.start) < min(last + 1us, outage.start + outage.duration)
+  )
+}
+
+test "each packet is in one place, and the reports count it there" (sketch: Sketch, end: Digit) {
+  run = watch(sketch, (end + 1) * 333ms)
+  for class in 0..3 {
+    var places = Map<(Flow, Size), Stage>()
+    for event in run.events.filter(each => each.packet.traffic_class == class) {
+      id = (event.packet.flow, event.packet.serial)
+      match event.stage {
+        :queued | :dropped_by_queue => expect not places.has(id)
+        :sent(_) => expect places.get(id) is some(:queued)
+        :delivered | :dropped_by_outage => expect places.get(id) is some(:sent(_))
+      }
+
+      places[id] = event.stage
+    }
+
+    counts = run.simulation.class_report(class)?.packets else panic("no class")
+    stages = places.values()
+    expect counts.offered == stages.size
+    expect counts.queued == stages.count(stage => stage is :queued)
+    expect counts.in_flight == stages.count(stage => stage is :sent(_))
+    expect counts.delivered == stages.count(stage => stage is :delivered)
+    expect counts.dropped_by_queue == stages.count(stage => stage is :dropped_by_queue)
+    expect counts.dropped_by_outage == stages.count(stage => stage is :dropped_by_outage)
+  }
+}
+
+test "every transfer finishes, just when the last of its bytes first arrives" (sketch: Sketch) {
+  run = watch(sketch, 5m)
+  for index, transfer in run.scenario.transfers {
+    var seen = Set<Size>(), bytes = 0, finished_at = 0s
+    for event in run.events {
+      packet = event.packet
+      if packet.flow != :transfer(index) or event.stage is not :delivered { continue }
+      if seen.has(packet.number) { continue }
+      seen.add(packet.number)
+      (bytes, finished_at) = (bytes + packet.bytes - 40, event.at)
+    }
+
+    report = run.simulation.transfer_report(index) else panic("no transfer")
+    expect bytes == transfer.bytes and report.bytes_delivered == bytes
+    expect report.duration == finished_at - transfer.start
+    expect report.packets_sent - report.packets_resent == seen.size
+  }
+}
+
+test "priority traffic keeps to its allowance in every stretch of time" (sketch: Sketch) {
+  run = watch(sketch)
+  var others_queued = 0, ahead_of_others = List<PacketEvent>()
+  for event in run.events {
+    if run.scenario.classes[event.packet.traffic_class].service is not :priority {
+      others_queued += Int(event.stage is :queued) - Int(event.stage is :sent(_))
+    } else if event.stage is :sent(_) and others_queued > 0 {
+      ahead_of_others.push(event)
+    }
+  }
+
+  allowance = run.scenario.priority_allowance
+  for index, first in ahead_of_others {
+    var bytes = 0
+    for last in ahead_of_others[index..] {
+      bytes += last.packet.bytes
+      earned = allowance.bits_per_second * (last.at - first.at).micros() / 8_000_000
+      expect bytes <= allowance.burst_bytes + earned
+    }
+  }
+}
+
+test "traffic moves just when a run of probes says so" (sketch: Sketch) {
+  run = watch(sketch)
+  (main, probing) = (run.scenario.main, run.scenario.probing)
+  var results = List<Bool>(), expected = List<Switch>()
+  for number in 0..=busy_time / probing.interval {
+    sent_at = probing.interval * number
+    reply_at = sent_at + main.delay * 2
+    succeeded = main.delay * 2 <= probing.timeout and not is_down(main, sent_at, reply_at)
+    results.push(succeeded)
+
+    at = if succeeded { reply_at } else { sent_at + probing.timeout }
+    to: LinkName = if succeeded { :main } else { :standby }
+    needed = if succeeded { probing.successes_to_return } else { probing.failures_to_leave }
+    is_run = results.last_items(needed) == List.filled(needed, succeeded)
+    if at <= busy_time and is_run and to != link_at(expected, at) {
+      expected.push(Switch { at, to })
+    }
+  }
+
+  expect run.simulation.switches() == expected
+  for event in run.events {
+    if event.stage is :sent(link) { expect link == link_at(expected, event.at) }
+  }
+}
+
+fn link_at(switches: [Switch], at: Duration) -> LinkName {
+  switches.last_where(switch => switch.at <= at)?.to else :main
+}
+
+test "the line sends as fast as its link can, and loses just what an outage catches" (
+  sketch: Sketch,
+) {
+  run = watch(sketch)
+  var queued = 0, ready_at = 0s, flights = Map<(Flow, Size), (Link, Duration, Duration)>()
+  for event in run.events {
+    id = (event.packet.flow, event.packet.serial)
+
+    // Times can be a microsecond later than these, since the line carries fractions over.
+    match event.stage {
+      :dropped_by_queue => {}
+      :queued => {
+        if queued == 0 { ready_at = max(ready_at, event.at) }
+        queued += 1
+      }
+      :sent(name) => {
+        expect ready_at <= event.at <= ready_at + 1us
+        link = if name is :main { run.scenario.main } else { run.scenario.standby }
+        ready_at = event.at + 8s * event.packet.bytes / link.bits_per_second
+        flights[id] = (link, event.at, ready_at + link.delay)
+        queued -= 1
+      }
+      :delivered | :dropped_by_outage => {
+        (link, sent_at, due_at) = flights.get(id) else panic("it wasn't sent")
+        expect due_at <= event.at <= due_at + 1us
+        expect (event.stage is :dropped_by_outage) == is_down(link, sent_at, event.at)
+      }
+    }
+  }
+}
+
+test "a call is silent just where a packet wasn't delivered in time" (sketch: Sketch) {
+  run = watch(sketch)
+  for index, call in run.scenario.calls {
+    delivered =
+      run.events.filter(event => event.packet.flow == :call(index) and event.stage is :delivered)
+    report = run.simulation.call_report(index) else panic("no call")
+    for number in 0..100 {
+      played_at = call.start + number * 20ms + call.playout_delay
+      is_heard = delivered.any(event => event.packet.number == number and event.at <= played_at)
+      expect report.gaps.any(gap => gap.start <= played_at < gap.start + gap.duration) != is_heard
+    }
+  }
+}
+
+test "running in steps changes nothing" (sketch: Sketch, steps: [Digit; 8]) {
+  var simulation = Simulation(sketch.scenario()), events = List<PacketEvent>()
+  for step in steps {
+    simulation.watch_until(simulation.now() + step * 50ms, event => events.push(event))
+  }
+
+  simulation.watch_until(busy_time, event => events.push(event))
+  expect events == watch(sketch).events
+}

@@ -1,0 +1,76 @@
+// Small scenarios for tests to generate. They're crowded, and their times often coincide.
+
+import /scenario { Allowance, Call, Link, Outage, Probing, Scenario, Time, TrafficClass, Transfer }
+
+pub type Digit = Int where 0 <= it <= 9
+
+pub data LinkSketch { speed: Digit, delay: Digit, outages: [(Digit, Digit); 3] }
+pub data ClassSketch { has_priority: Bool, quantum: Digit, limit: Digit }
+pub data FlowSketch { class: Digit, start: Digit, size: Digit }
+
+pub data Sketch {
+  main: LinkSketch,
+  standby: LinkSketch,
+  probing: [Digit; 3],
+  allowance: (Digit, Digit),
+  classes: [ClassSketch; 3],
+  calls: [FlowSketch; 2],
+  transfers: [FlowSketch; 3],
+}
+
+// Every outage and call is over by then.
+pub const busy_time: Time = 4s
+
+pub fn Sketch.scenario(self) -> Scenario {
+  Scenario {
+    main: @main.link(),
+    standby: @standby.link(),
+    probing: Probing {
+      interval: 100ms,
+      timeout: 100ms - @probing[0] * 5ms,
+      failures_to_leave: 1 + @probing[1] % 3,
+      successes_to_return: 1 + @probing[2],
+    },
+    classes: @classes.map(class => TrafficClass {
+      service: if class.has_priority { :priority } else { :round_robin(100 + class.quantum * 400) },
+      queue_limit: 1 + class.limit * 2,
+    }),
+    priority_allowance: Allowance {
+      bits_per_second: @allowance.0 * 10_000,
+      burst_bytes: 1500 + @allowance.1 * 100,
+    },
+    calls: List.filled_by(2, index => @calls[index].call(index)),
+    transfers: List.filled_by(3, index => @transfers[index].transfer(index)),
+  }
+}
+
+fn LinkSketch.link(self) -> Link {
+  Link {
+    bits_per_second: 200_000 + @speed * 70_001,
+    delay: @delay * 5ms,
+    outages: @outages.map(((start, length)) => Outage {
+      start: start * 200ms,
+      duration: length * length * 10ms,
+    }),
+  }
+}
+
+// Generated digits are often equal, so the index spreads the flows over the classes.
+fn FlowSketch.call(self, index: Size) -> Call {
+  Call {
+    traffic_class: (@class + index) % 3,
+    start: @start * 100ms,
+    duration: 2s,
+    packet_bytes: 60 + @size * 40,
+    packet_interval: 20ms,
+    playout_delay: 100ms,
+  }
+}
+
+fn FlowSketch.transfer(self, index: Size) -> Transfer {
+  Transfer {
+    traffic_class: (@class + index) % 3,
+    start: @start * 100ms,
+    bytes: 1 + (9 - @size) * 7000,
+  }
+}
