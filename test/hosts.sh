@@ -11,3 +11,12 @@ compile() {
 
 compile tests
 dist/tests
+
+# The outage begins at 30s, and the third probe to fail times out 1.2s later. The run of ten good
+# probes has to start again after the second outage, which ends at 75s.
+compile fallback
+dist/fallback > dist/fallback.txt
+grep -qx 'At 31.20s traffic moved to the standby link.' dist/fallback.txt
+grep -qx 'At 79.52s traffic moved to the main link.' dist/fallback.txt
+grep -q '^60 of 60 teller requests finished' dist/fallback.txt
+grep -qx '   0      1    1.20s    1.20s' dist/fallback.txt
