@@ -20,3 +20,6 @@ grep -qx 'At 31.20s traffic moved to the standby link.' dist/fallback.txt
 grep -qx 'At 79.52s traffic moved to the main link.' dist/fallback.txt
 grep -q '^60 of 60 teller requests finished' dist/fallback.txt
 grep -qx '   0      1    1.20s    1.20s' dist/fallback.txt
+
+compile busy_day
+dist/busy_day
