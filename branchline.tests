@@ -1,4 +1,4 @@
-import ./scenario { Allowance, Call, Link, Outage, Probing, TrafficClass, Transfer }
+import ./scenario { Allowance, Call, Link, Outage, Probing, TrafficClass, Transfer, max_time }
 import ./traffic/listener { Gap }
 
 const voice = 0
@@ -194,4 +194,52 @@ test "a watcher sees each stage of a packet" {
     (1900ms, :sent(:standby)),
     (1950ms, :delivered),
   ]
+}
+
+test "the ends of every range can be simulated" {
+  start = max_time - 1h
+  link = Link {
+    bits_per_second: each(1, 1 << 56),
+    delay: each(0s, max_time),
+    outages: [Outage { start: max_time, duration: max_time }],
+  }
+
+  size = each(1, 1 << 56)
+  scenario = Scenario {
+    main: link,
+    standby: link,
+    probing: Probing {
+      interval: max_time,
+      timeout: 0s,
+      failures_to_leave: size,
+      successes_to_return: size,
+    },
+    classes: [
+      TrafficClass { service: :priority, queue_limit: size },
+      TrafficClass { service: :round_robin(size), queue_limit: size },
+    ],
+    priority_allowance: Allowance { bits_per_second: each(0, 1 << 56), burst_bytes: size },
+    calls: [
+      Call {
+        traffic_class: voice,
+        start,
+        duration: max_time,
+        packet_bytes: 1,
+        packet_interval: max_time,
+        playout_delay: each(0s, max_time),
+      },
+    ],
+    transfers: [Transfer { traffic_class: teller, start, bytes: 1 }],
+  }
+
+  simulation = scenario.run(max_time)
+  expect simulation.class(voice).packets.offered == 1
+  expect simulation.call(0).packets_due == Int(scenario.calls[0].playout_delay == 0s)
+  expect simulation.transfer(0).bytes_delivered == Int(link.delay == 0s)
+}
+
+test "the largest transfer begins like any other" {
+  largest = Transfer { ..large_backup, bytes: 1 << 56 }
+  expect Scenario { ..office, transfers: [largest] }.run(200ms).transfer(0)
+    == Scenario { ..office, transfers: [large_backup] }.run(200ms).transfer(0)
 }

@@ -1,0 +1,8 @@
+test "each problem has a message" {
+  expect Problem.probe_timeout_too_long.message()
+    == "the probes' timeout is longer than their interval"
+  expect Problem.unknown_class(:call(2)).message()
+    == "call 2 has a class that isn't in the scenario"
+  expect Problem.packet_over_burst(:transfer(0)).message()
+    == "transfer 0 has packets larger than the priority burst"
+}
