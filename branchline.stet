@@ -126,6 +126,14 @@ export fn Simulation.call_report(self, index: Size) -> CallReport? {
 
 // Returns none if there's no such transfer.
 export fn Simulation.transfer_report(self, index: Size) -> TransferReport? {
+  // A transfer never counts more bytes than it has, and is finished just when it has them all.
+  claim (result is none) == (index >= @connections.size)
+  claim if result is some(report) {
+    report.bytes_delivered <= @connections[index].transfer.bytes
+      and (report.duration is not none)
+        == (report.bytes_delivered == @connections[index].transfer.bytes)
+  }
+
   (try @connections.get(index)).report()
 }
 

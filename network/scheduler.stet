@@ -86,6 +86,12 @@ pub fn Scheduler.dequeue(edit self, now: Time) -> Packet? {
     identical(self, old self)
   }
 
+  // Priority traffic goes first whenever there's credit for its packet.
+  claim if old @queues.first_where(queue => queue.is_urgent()) is some(queue)
+      and queue.packets[0].bytes * microbits_per_byte <= old @bucket.credit_at(now) {
+    result == queue.packets[0]
+  }
+
   // Credit is spent on just the priority packets that are sent while others wait.
   claim @bucket.allowance == old @bucket.allowance
   claim if result is some(packet) and @has_priority(packet.traffic_class) and old @others_wait() {

@@ -34,6 +34,10 @@ pub fn Connection.new(transfer: Transfer) -> Connection {
 
 // Takes a packet at the far end, and returns the reply.
 pub fn Connection.receive(edit self, packet: Packet, now: Time) -> Ack {
+  claim every segment: Size {
+    @received.has(segment) == (segment == packet.number or (old @received).has(segment))
+  }
+
   // A second copy changes neither the progress nor the time that the transfer took.
   claim if old @received.has(packet.number) { identical(self, old self) }
 

@@ -53,12 +53,21 @@ pub fn Sender.send(edit self, now: Duration) -> Transmission? {
 }
 
 pub fn Sender.acknowledge(edit self, ack: Ack, now: Duration) {
+  // Losing its oldest packet halves the window, unless it has slowed down since it sent that one.
+  claim if (old self).oldest_is_newly_lost(ack, @acked) {
+    @window.packets <= max(old @window.packets / 2, 2)
+  }
+
   for segment in @acked.first_missing..ack.first_missing { @acked.add(segment) }
   @acked.add(ack.of.segment)
   @timeout.measure(now - ack.offered_at)
 
   var has_new_loss = false
   while @outstanding.first() is some(oldest) and oldest.serial <= ack.of.serial {
+    invariant if (old self).oldest_is_newly_lost(ack, @acked) {
+      has_new_loss or identical(@outstanding, old @outstanding)
+    }
+
     if not @acked.has(oldest.segment) {
       @lost.push(oldest.segment, is_lower)
       if oldest.serial >= @recovery_serial { has_new_loss = true }
@@ -76,6 +85,12 @@ pub fn Sender.acknowledge(edit self, ack: Ack, now: Duration) {
 
   if @acked.is_complete() { @outstanding.clear() }
   @deadline = if @outstanding.is_empty() { none } else { now + @timeout.duration }
+}
+
+spec fn Sender.oldest_is_newly_lost(self, ack: Ack, acked: Segments) -> Bool {
+  @outstanding.first() is some(oldest)
+    and @recovery_serial <= oldest.serial < ack.of.serial
+    and not acked.has(oldest.segment)
 }
 
 // Gives up on every outstanding packet, since nothing was acknowledged by the deadline.
