@@ -1,3 +1,97 @@
 # branchline
 
-A library for C that simulates calls, teller traffic and backups sharing a branch office's connection.
+A library for C that tells you whether calls will survive when a branch office falls back to its spare connection. You give it two links, traffic classes, calls, transfers and outages. It queues each packet, shares the line by priority and deficit round robin, slows senders down after losses as TCP Reno does, and moves between the links as its probes fail and succeed. It returns delays, transfer times and the gaps that a caller would hear.
+
+It uses no devices, files, clock or random numbers, so a scenario always gives the same results. It models the crowded direction of the line, and NOTES.md has its other assumptions.
+
+## Try it
+Build the library and the demo:
+
+```sh
+stet release --lib c branchline.stet -o out
+cc -O2 -iquote out hosts/c/fallback.c out/branchline_rt.c out/libbranchline.a -pthread -o out/fallback
+out/fallback 1000 4
+out/fallback 1000 6
+```
+
+The arguments are the standby link's speed in kbit/s, and the number of calls. Four calls each lose about 1.2 s while the router notices the outage, and are clear after that. Six are more than the demo's priority allowance, so they break up on either link.
+
+## Use it
+This program is compiled in the same way. Times are in microseconds.
+
+```c
+#include "branchline.h"
+#include <stdio.h>
+
+#define MS INT64_C(1000)
+
+int main(void) {
+  branchline_TrafficClass classes[] = {
+    {.service = {.kind = branchline_Service_priority}, .queue_limit = 16},
+    {.service = {.kind = branchline_Service_round_robin, .round_robin = 1500}, .queue_limit = 64},
+  };
+  branchline_Outage outage = {.start = 10000 * MS, .duration = 20000 * MS};
+  branchline_Call call = {.traffic_class = 0, .duration = 60000 * MS, .packet_bytes = 200,
+                          .packet_interval = 20 * MS, .playout_delay = 150 * MS};
+  branchline_Transfer backup = {.traffic_class = 1, .bytes = 30000000};
+  branchline_Scenario scenario = {
+    .main = {.bits_per_second = 8000000, .delay = 10 * MS, .outages = {.data = &outage, .size = 1}},
+    .standby = {.bits_per_second = 800000, .delay = 40 * MS},
+    .probing = {.interval = 1000 * MS, .timeout = 500 * MS,
+                .failures_to_leave = 2, .successes_to_return = 3},
+    .classes = {.data = classes, .size = 2},
+    .priority_allowance = {.bits_per_second = 240000, .burst_bytes = 3000},
+    .calls = {.data = &call, .size = 1},
+    .transfers = {.data = &backup, .size = 1},
+  };
+
+  // Without TRY, a number that's out of range, such as a speed of 0, would abort the process.
+  branchline_SimulationOrProblem made;
+  if (branchline_TRY(NULL, made = branchline_Simulation_new(&scenario)) != branchline_RETURNED) {
+    fprintf(stderr, "%s\n", branchline_stopped());
+    return 1;
+  }
+  if (made.kind == branchline_SimulationOrProblem_failed) {
+    branchline_Text message = branchline_Problem_message(&made.failed);
+    fprintf(stderr, "%.*s\n", (int)message.size, message.data);
+    branchline_drop_Text(&message);
+    return 1;
+  }
+
+  branchline_Simulation_run_until(&made.ok, 90000 * MS);
+  branchline_CallReport heard = branchline_Simulation_call_report(&made.ok, 0).value;
+  printf("The longest gap is %.2f s.\n", heard.longest_gap / 1e6);  // 1.50 s
+
+  branchline_drop_CallReport(&heard);
+  branchline_drop_Simulation(&made.ok);
+}
+```
+
+out/branchline.h describes every field. Classes, calls and transfers are named by their positions in the scenario. A teller's request is just a small transfer.
+
+| `branchline_Simulation_…` | What it does |
+|-|-|
+| `new` | Checks a scenario, and starts it at time 0 |
+| `run_until` | Moves time forward. You can read the reports between calls |
+| `watch_until` | The same, and calls your function as each packet is queued, sent, delivered or dropped |
+| `class_report` | Where a class's packets are, and their delays, with percentiles |
+| `transfer_report` | A transfer's progress, how long it took, and what it resent |
+| `call_report` | Each gap in a call. Free it with `branchline_drop_CallReport` |
+| `switches` | Each move between the links. Free it with `branchline_drop_SwitchList` |
+| `now`, `active_link` | The time, and the link that's in use |
+
+A day with 1,000 calls, 100,000 teller requests and a 50 GB backup is 50 million packets, and takes about 8 s and 75 MB (hosts/c/busy_day.c).
+
+## What's proved
+- **No packet goes missing.** In every class report, the packets offered equal those delivered, dropped, queued and in flight. The last two are counted from the real queues and links.
+- **Resent bytes count once.** A second copy of a packet changes nothing in a transfer's report. Its progress is the bytes before the first one that's missing, and it's reported as finished just when they have all arrived.
+- **Priority traffic keeps to its allowance.** In any stretch of time, what the scheduler picks from the priority classes while another class waits is at most the burst plus the rate for that time. The next priority packet does go first whenever the allowance covers it.
+- **Traffic returns to the main link just when the required run of successful probes is complete,** and leaves it just when the run of failures is. Whether each probe succeeds is only tested.
+- **A sender sends only when its window has room.** A timeout shrinks that to one packet. Finding that its oldest packet was lost shrinks it to half or less, or to two packets, unless it has slowed down since it sent that packet.
+
+## What's only tested
+The event loop that joins those parts is only tested. That includes giving them the right packets and times, and sending on the link that was chosen. tests/rules.tests generates scenarios, and checks the first four rules again from the packets that a watcher sees.
+
+Also only tested are the round robin's fair shares, the links' timing and outages, delays, transfer times, gaps, the rest of the sender's behavior, and that transfers finish. test/hosts.sh runs the C programs.
+
+The range of each number is checked at run time as it comes in from C. Internal indexes and counts have run-time checks too, so the library isn't proved never to panic.
