@@ -23,7 +23,6 @@ pub fn keeps_to_allowance(
   spec var bytes = 0
   var now = start
   for step in steps {
-    invariant scheduler.bucket.allowance == allowance and scheduler.bucket.spent_at <= now
     invariant bytes * microbits_per_byte + scheduler.bucket.credit_at(now)
       <= capacity(allowance) + allowance.bits_per_second * (now.micros() - start.micros())
 

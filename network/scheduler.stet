@@ -115,7 +115,6 @@ fn Scheduler.dequeue_in_turn(edit self) -> Packet {
   claim identical(@bucket, old @bucket)
 
   loop {
-    invariant @has_same_classes(old self)
     invariant every class, queue in @queues {
       identical(queue.packets, (old @queues)[class].packets)
     }
