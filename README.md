@@ -85,7 +85,7 @@ A day with 1,000 calls, 100,000 teller requests and a 50 GB backup is 50 million
 ## What's proved
 - **No packet goes missing.** In every class report, the packets offered equal those delivered, dropped, queued and in flight. The last two are counted from the real queues and links.
 - **Resent bytes count once.** A second copy of a packet changes nothing in a transfer's report. Its progress is the bytes before the first one that's missing, and it's reported as finished just when they have all arrived.
-- **Priority traffic keeps to its allowance.** In any stretch of time, what the scheduler picks from the priority classes while another class waits is at most the burst plus the rate for that time. The next priority packet does go first whenever the allowance covers it.
+- **Priority traffic keeps to its allowance.** In any stretch of time, what the scheduler picks from the priority classes while another class waits is at most the burst plus the rate for that time. The next priority packet does go first whenever there's credit for it. That credit builds up at the full rate is only tested.
 - **Traffic returns to the main link just when the required run of successful probes is complete,** and leaves it just when the run of failures is. Whether each probe succeeds is only tested.
 - **A sender sends only when its window has room.** A timeout shrinks that to one packet. Finding that its oldest packet was lost shrinks it to half or less, or to two packets, unless it has slowed down since it sent that packet.
 
