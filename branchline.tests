@@ -196,6 +196,69 @@ test "a watcher sees each stage of a packet" {
   ]
 }
 
+// Runs a minute past `start`, and returns how long after it each packet was queued.
+fn Scenario.queued_after(self, start: Time) -> List<Duration> {
+  var simulation = Simulation(self), times = List<Duration>()
+  simulation.watch_until(start + 1m, event => {
+    if event.stage is :queued { times.push(event.at - start) }
+  })
+
+  times
+}
+
+// One packet more than the first window, so the last is queued when the first is acknowledged.
+fn eleven_packets(start: Time) -> Transfer {
+  Transfer { traffic_class: teller, start, bytes: 11 * 1460 }
+}
+
+test "a sender waits as long after a loss, however late in the day it starts" {
+  start: Time = each(0s, 1h)
+  scenario = Scenario { ..office, transfers: [eleven_packets(start)] }
+
+  // The outage catches all but the first reply, which took 21.5ms. The timeout is 200ms more.
+  queued = scenario.with_main_down(start + 22ms, 100ms).queued_after(start)
+  expect queued[10..12] == [21.5ms, 21.5ms + 221.5ms]
+}
+
+test "a reply takes the standby link's delay, if its packet came that way" {
+  scenario = Scenario { ..office, transfers: [eleven_packets(2s)] }.with_main_down(0s, 1h)
+  expect scenario.queued_after(2s)[10..] == [15ms + 40ms + 40ms]
+}
+
+test "a reply goes back by the link that its packet came on, though traffic has moved" {
+  // The packet arrives by the standby link at 7.05s, and traffic has returned at 7.02s.
+  request = Transfer { traffic_class: teller, start: 7s, bytes: 960 }
+  var scenario = Scenario { ..office, transfers: [request] }.with_main_down(0s, 5s)
+  is_standby_down = each(false, true)
+  edit failing = if is_standby_down { scenario.standby } else { scenario.main }
+  failing.outages.push(Outage { start: 7.055s, duration: 1ms })
+
+  simulation = scenario.run(1m)
+  expect simulation.switches().last() == Switch { at: 7.02s, to: :main }
+  expect simulation.transfer(0).duration == 50ms
+  expect simulation.transfer(0).timeouts == Int(is_standby_down)
+}
+
+test "a delay of many seconds is reported in full" {
+  // Each of the ten packets takes 1.5s to send.
+  main = Link { bits_per_second: 8000, delay: 10ms }
+  call = Call { ..minute_call, duration: 200ms, packet_bytes: 1500 }
+  delays = Scenario { ..office, main, calls: [call] }.run(1m).class(voice).delays
+  expect delays?.min == 1.51s and delays?.max == 15.01s - 180ms
+  expect delays?.mean == 8.26s - 90ms
+}
+
+test "within one microsecond, a packet arrives, then a phone speaks, and then one is sent" {
+  // A packet takes just as long as the phone waits between them.
+  call = Call { ..minute_call, duration: 20.4ms, packet_interval: 10.2ms }
+  var simulation = Simulation(Scenario { ..office, calls: [call] }), seen = List<(Size, Stage)>()
+  simulation.watch_until(1m, event => {
+    if event.at == 10.2ms { seen.push((event.packet.number, event.stage)) }
+  })
+
+  expect seen == [(0, :delivered), (1, :queued), (1, :sent(:main))]
+}
+
 test "the ends of every range can be simulated" {
   start = max_time - 1h
   link = Link {
