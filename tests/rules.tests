@@ -3,7 +3,8 @@
 
 import ./sketches { Digit, Sketch, busy_time }
 import /branchline { PacketEvent, Simulation, Stage, Switch }
-import /scenario { Flow, Link, LinkName, Scenario, Time }
+import /scenario { Call, Flow, Link, LinkName, Scenario, Time }
+import /traffic/listener { CallReport, Gap }
 
 data Watched { scenario: Scenario, simulation: Simulation, events: List<PacketEvent> }
 
@@ -147,16 +148,84 @@ test "the line sends as fast as its link can, and loses just what an outage catc
   }
 }
 
-test "a call is silent just where a packet wasn't delivered in time" (sketch: Sketch) {
+// When the phone sends each of a call's packets.
+fn speech_times(call: Call) -> List<Duration> {
+  var times = List<Duration>(), at: Duration = call.start
+  while at < call.start + call.duration {
+    times.push(at)
+    at += call.packet_interval
+  }
+
+  times
+}
+
+test "a phone offers each of its packets once, and on time" (sketch: Sketch) {
   run = watch(sketch)
+  for index, call in run.scenario.calls {
+    offers = run.events.filter(event => {
+      event.packet.flow == :call(index) and event.stage is :queued | :dropped_by_queue
+    })
+
+    expect offers.map(event => event.at) == speech_times(call)
+    for number, event in offers {
+      expect event.packet.number == number and event.packet.bytes == call.packet_bytes
+      expect event.packet.traffic_class == call.traffic_class
+    }
+  }
+}
+
+test "a call is silent just where a packet wasn't delivered in time" (sketch: Sketch, stop: Digit) {
+  end: Time = each((stop + 1) * 330ms, busy_time + 2s)
+  run = watch(sketch, end)
   for index, call in run.scenario.calls {
     delivered =
       run.events.filter(event => event.packet.flow == :call(index) and event.stage is :delivered)
-    report = run.simulation.call_report(index) else panic("no call")
-    for number in 0..100 {
-      played_at = call.start + number * 20ms + call.playout_delay
+    due = speech_times(call).map(at => at + call.playout_delay).filter(at => at <= end)
+
+    var gaps = List<Gap>(), missed = 0, was_heard = true
+    for number, played_at in due {
       is_heard = delivered.any(event => event.packet.number == number and event.at <= played_at)
-      expect report.gaps.any(gap => gap.start <= played_at < gap.start + gap.duration) != is_heard
+      if not is_heard {
+        if was_heard { gaps.push(Gap { start: played_at, duration: 0s }) }
+        gaps[gaps.size - 1].duration += call.packet_interval
+        missed += 1
+      }
+
+      was_heard = is_heard
+    }
+
+    expect run.simulation.call_report(index) == CallReport {
+      packets_due: due.size,
+      packets_missed: missed,
+      silence: call.packet_interval * missed,
+      longest_gap: gaps.map(gap => gap.duration).max() else 0s,
+      gaps,
+    }
+  }
+}
+
+test "a class's delays are those of its delivered packets" (sketch: Sketch) {
+  run = watch(sketch, 1m)
+  for class in 0..3 {
+    var queued_at = Map<(Flow, Size), Duration>(), delays = List<Duration>()
+    for event in run.events.filter(each => each.packet.traffic_class == class) {
+      id = (event.packet.flow, event.packet.serial)
+      if event.stage is :queued { queued_at[id] = event.at }
+      if event.stage is :delivered {
+        delays.push(event.at - (queued_at.get(id) else panic("it wasn't queued")))
+      }
+    }
+
+    report = run.simulation.class_report(class) else panic("no class")
+    expect (report.delays is none) == delays.is_empty()
+    summary = report.delays else continue
+
+    delays.sort()
+    expect summary.min == delays.first() and summary.max == delays.last()
+    expect summary.mean.micros() == delays.sum(delay => delay.micros()) / delays.size
+    for (percent, estimate) in [(50, summary.median), (95, summary.p95), (99, summary.p99)] {
+      exact = delays[(delays.size * percent - 1) / 100]
+      expect exact <= estimate <= exact + exact / 100
     }
   }
 }

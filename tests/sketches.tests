@@ -1,12 +1,15 @@
 // Small scenarios for tests to generate. They're crowded, and their times often coincide.
 
-import /scenario { Allowance, Call, Link, Outage, Probing, Scenario, Time, TrafficClass, Transfer }
+import /scenario {
+  Allowance, Call, Interval, Link, Outage, Probing, Scenario, Time, TrafficClass, Transfer,
+}
 
 pub type Digit = Int where 0 <= it <= 9
 
 pub data LinkSketch { speed: Digit, delay: Digit, outages: [(Digit, Digit); 3] }
 pub data ClassSketch { has_priority: Bool, quantum: Digit, limit: Digit }
 pub data FlowSketch { class: Digit, start: Digit, size: Digit }
+pub data CallSketch { flow: FlowSketch, length: Digit, interval: Digit, playout: Digit }
 
 pub data Sketch {
   main: LinkSketch,
@@ -14,11 +17,11 @@ pub data Sketch {
   probing: [Digit; 3],
   allowance: (Digit, Digit),
   classes: [ClassSketch; 3],
-  calls: [FlowSketch; 2],
+  calls: [CallSketch; 2],
   transfers: [FlowSketch; 3],
 }
 
-// Every outage and call is over by then.
+// Every outage is over by then, and every phone has stopped sending.
 pub const busy_time: Time = 4s
 
 pub fn Sketch.scenario(self) -> Scenario {
@@ -55,15 +58,20 @@ fn LinkSketch.link(self) -> Link {
   }
 }
 
-// Generated digits are often equal, so the index spreads the flows over the classes.
-fn FlowSketch.call(self, index: Size) -> Call {
+const call_lengths: [Time; 10] = [2s, 2s, 2s, 1999ms, 2001ms, 1234ms, 500ms, 61ms, 1us, 0s]
+const intervals: [Interval; 10] = [20ms, 10ms, 30ms, 20ms, 25ms, 33_333us, 40ms, 60ms, 100ms, 700ms]
+const playouts: [Time; 10] = [100ms, 60ms, 150ms, 20ms, 40ms, 77_777us, 300ms, 1s, 3s, 0s]
+
+// Generated digits are often equal, so the index spreads the flows over the classes, and makes the
+// calls differ.
+fn CallSketch.call(self, index: Size) -> Call {
   Call {
-    traffic_class: (@class + index) % 3,
-    start: @start * 100ms,
-    duration: 2s,
-    packet_bytes: 60 + @size * 40,
-    packet_interval: 20ms,
-    playout_delay: 100ms,
+    traffic_class: (@flow.class + index) % 3,
+    start: @flow.start * 100ms,
+    duration: call_lengths[@length],
+    packet_bytes: 60 + @flow.size * 40,
+    packet_interval: intervals[(@interval + index) % 10],
+    playout_delay: playouts[(@playout + index) % 10],
   }
 }
 
