@@ -1,25 +1,10 @@
 // Tries the rules in NOTES.md on whole simulations. Each test works its answer out from the
 // scenario and from what a watcher saw, and uses none of the library's helpers.
 
-import ./sketches { Digit, Sketch, busy_time }
+import ./sketches { Digit, Sketch, busy_time, is_down, watch }
 import /branchline { PacketEvent, Simulation, Stage, Switch }
 import /scenario { Call, Flow, Link, LinkName, Scenario, Time }
 import /traffic/listener { CallReport, Gap }
-
-data Watched { scenario: Scenario, simulation: Simulation, events: List<PacketEvent> }
-
-fn watch(sketch: Sketch, end: Time = busy_time) -> Watched {
-  scenario = sketch.scenario()
-  var simulation = Simulation(scenario), events = List<PacketEvent>()
-  simulation.watch_until(end, event => events.push(event))
-  Watched { scenario, simulation, events }
-}
-
-fn is_down(link: Link, first: Duration, last: Duration) -> Bool {
-  link.outages.any(
-    outage => max(first, outage.start) < min(last + 1us, outage.start + outage.duration)
-  )
-}
 
 test "each packet is in one place, and the reports count it there" (sketch: Sketch, end: Digit) {
   run = watch(sketch, (end + 1) * 333ms)
@@ -228,6 +213,23 @@ test "a class's delays are those of its delivered packets" (sketch: Sketch) {
       expect exact <= estimate <= exact + exact / 100
     }
   }
+}
+
+test "within one microsecond, packets arrive, then are offered, and then one is chosen" (
+  sketch: Sketch,
+) {
+  order = watch(sketch).events.map(
+    event => (
+      event.at,
+      match event.stage {
+        :delivered | :dropped_by_outage => 0
+        :queued | :dropped_by_queue => 1
+        :sent(_) => 2
+      },
+    )
+  )
+
+  expect order.is_sorted()
 }
 
 test "running in steps changes nothing" (sketch: Sketch, steps: [Digit; 8]) {

@@ -1,5 +1,6 @@
 // Small scenarios for tests to generate. They're crowded, and their times often coincide.
 
+import /branchline { PacketEvent, Simulation }
 import /scenario {
   Allowance, Call, Interval, Link, Outage, Probing, Scenario, Time, TrafficClass, Transfer,
 }
@@ -81,4 +82,20 @@ fn FlowSketch.transfer(self, index: Size) -> Transfer {
     start: @start * 100ms,
     bytes: 1 + (9 - @size) * 7000,
   }
+}
+
+pub data Watched { scenario: Scenario, simulation: Simulation, events: List<PacketEvent> }
+
+pub fn watch(sketch: Sketch, end: Time = busy_time) -> Watched {
+  scenario = sketch.scenario()
+  var simulation = Simulation(scenario), events = List<PacketEvent>()
+  simulation.watch_until(end, event => events.push(event))
+  Watched { scenario, simulation, events }
+}
+
+// Whether an outage covers any moment from `first` to `last`, including both.
+pub fn is_down(link: Link, first: Duration, last: Duration) -> Bool {
+  link.outages.any(
+    outage => max(first, outage.start) < min(last + 1us, outage.start + outage.duration)
+  )
 }
