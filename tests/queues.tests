@@ -1,0 +1,66 @@
+// Compares the queues in a whole simulation with plain ones, which use none of the library's
+// helpers. They're given only the packets that a watcher saw offered, and when each was chosen.
+
+import ./sketches { Sketch, watch }
+import /network/packet { Packet }
+import /scenario { Allowance, TrafficClass }
+
+type PlainQueues {
+  classes: List<TrafficClass>,
+  allowance: Allowance,
+  waiting: List<List<Packet>>,
+  deficits: List<Int>,
+  turn: Size,
+  // How much of the burst has been used and not earned back, in millionths of a bit.
+  debt: Int = 0,
+  now: Duration = 0s,
+}
+
+fn PlainQueues.choose(edit self, now: Duration) -> Packet {
+  @debt = max(@debt - @allowance.bits_per_second * (now - @now).micros(), 0)
+  @now = now
+
+  busy = List.filled_by(@classes.size, class => class).filter(class => @waiting[class].size > 0)
+  urgent = busy.filter(class => @classes[class].service is :priority)
+  if urgent.first() is some(class) {
+    if urgent == busy { return @waiting[class].remove(0) }
+    debt = @debt + @waiting[class][0].bytes * 8_000_000
+    if debt <= @allowance.burst_bytes * 8_000_000 {
+      @debt = debt
+      return @waiting[class].remove(0)
+    }
+  }
+
+  while not (@waiting[@turn].first() is some(next) and next.bytes <= @deficits[@turn]) {
+    @turn = (@turn + 1) % @classes.size
+    if busy.has(@turn) and @classes[@turn].service is :round_robin(quantum) {
+      @deficits[@turn] += quantum
+    }
+  }
+
+  packet = @waiting[@turn].remove(0)
+  @deficits[@turn] = if @waiting[@turn].is_empty() { 0 } else { @deficits[@turn] - packet.bytes }
+  packet
+}
+
+test "the line drops and chooses just the packets that plain queues would" (sketch: Sketch) {
+  run = watch(sketch, 1m)
+  var plain = PlainQueues {
+    classes: run.scenario.classes,
+    allowance: run.scenario.priority_allowance,
+    waiting: [[], [], []],
+    deficits: [0, 0, 0],
+    turn: 2,
+  }
+
+  for event in run.events {
+    class = event.packet.traffic_class
+    if event.stage is :queued | :dropped_by_queue {
+      has_room = plain.waiting[class].size < run.scenario.classes[class].queue_limit
+      expect (event.stage is :queued) == has_room
+      if has_room { plain.waiting[class].push(event.packet) }
+    }
+
+    if event.stage is :sent(_) { expect plain.choose(event.at) == event.packet }
+  }
+}
