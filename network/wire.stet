@@ -12,15 +12,62 @@ pub type Wire {
   downtimes: List<Downtime>,
   // The part of a microsecond that earlier packets weren't charged, in millionths of a bit.
   owed: Size = 0,
+  pub readonly link: ProofOnly<Link>,
+}
+  claim @delay == @link.delay
+  claim is_merged(@downtimes, @link.outages)
+
+// Whether some outage covers a moment from `first` to `last`, including both.
+pub spec fn is_down(outages: [Outage], first: Duration, last: Duration) -> Bool {
+  any outage in outages {
+    outage.duration > 0s and outage.start <= last and first < outage.start + outage.duration
+  }
+}
+
+// Whether the downtimes are apart and in order, and cover the same moments as the outages.
+spec fn is_merged(downtimes: [Downtime], outages: [Outage]) -> Bool {
+  are_apart(downtimes) and every first: Duration {
+    every last: Duration {
+      if first <= last {
+        touches(downtimes, first, last) == is_down(outages, first, last)
+      }
+    }
+  }
+}
+
+spec fn are_apart(downtimes: [Downtime]) -> Bool {
+  every index, downtime in downtimes {
+    downtime.start < downtime.end
+      and every earlier in 0..index { downtimes[earlier].end < downtime.start }
+  }
+}
+
+spec fn touches(downtimes: [Downtime], first: Duration, last: Duration) -> Bool {
+  any downtime in downtimes { downtime.start <= last and first < downtime.end }
 }
 
 pub fn Wire.new(link: Link) -> Wire {
-  Wire { bits_per_second: link.bits_per_second, delay: link.delay, downtimes: merged(link.outages) }
+  claim result.link == link
+
+  Wire {
+    bits_per_second: link.bits_per_second,
+    delay: link.delay,
+    downtimes: merged(link.outages),
+    link: proof_only(link),
+  }
 }
 
 fn merged(outages: [Outage]) -> List<Downtime> {
+  claim is_merged(result, outages)
+
   var downtimes = List<Downtime>()
-  for outage in outages.sorted_by(each => each.start) {
+  sorted = outages.sorted_by(each => each.start)
+  for index, outage in sorted {
+    invariant is_merged(downtimes, sorted[..index])
+    invariant every downtime in downtimes {
+      every later in sorted[index..] { downtime.start <= later.start }
+    }
+
     end = outage.start + outage.duration
     if edit downtimes.last() is some(last) and outage.start <= last.end {
       last.end = max(last.end, end)
@@ -34,6 +81,8 @@ fn merged(outages: [Outage]) -> List<Downtime> {
 
 // Whether the link is up at every moment from `first` to `last`, including both.
 pub fn Wire.stays_up(self, first: Duration, last: Duration) -> Bool {
+  claim if first <= last { result == not is_down(@link.outages, first, last) }
+
   next = @downtimes.get(@downtimes.partition_point(each => each.end <= first)) else return true
   next.start > last
 }
