@@ -2,17 +2,14 @@
 
 import ./agenda { Agenda }
 import ./delays { Delays, Histogram }
-import ./network/failover { Failover, Probe }
 import ./network/line { Flight, Line, PacketCounts }
 import ./network/packet { Packet }
+import ./network/prober { Prober, Switch, is_up_to_date }
 import ./scenario { LinkName, Problem, Scenario, Time }
 import ./traffic/connection { Connection, TransferReport }
 import ./traffic/listener { CallReport, Listener }
 import ./traffic/segments
 import ./traffic/sender { Ack }
-
-// Traffic moved from one link to the other.
-pub data Switch { at: Duration, to: LinkName }
 
 pub data ClassReport {
   packets: PacketCounts,
@@ -26,7 +23,6 @@ pub type Stage = queued | dropped_by_queue | sent(LinkName) | delivered | droppe
 pub data PacketEvent { at: Duration, packet: Packet, stage: Stage }
 
 type Event =
-  | probe_ends(Probe)
   // A call's position, and the number of its next packet.
   | call_speaks(Size, Size)
   // Each of these begins with a transfer's position.
@@ -39,30 +35,37 @@ pub type Simulation {
   clock: Time = 0s,
   agenda: Agenda<Event>,
   line: Line,
-  failover: Failover,
-  switch_log: List<Switch> = [],
+  prober: Prober,
   listeners: List<Listener>,
   connections: List<Connection>,
   // One for each class.
   histograms: List<Histogram>,
   // What has happened to packets in the step that's under way.
   unreported: List<PacketEvent> = [],
+  scenario: ProofOnly<Scenario>,
 }
+  claim every method { @scenario == old @scenario }
+  claim @line.wire(:main).link == @scenario.main and @line.wire(:standby).link == @scenario.standby
+  claim @prober.plan.main == @scenario.main and @prober.plan.probing == @scenario.probing
+  claim @prober.has_reached(@clock)
 
 // Starts at time 0, on the main link. It keeps nothing that the scenario points to.
 export fn Simulation.new(scenario: Scenario) -> Simulation fails Problem {
+  claim if succeeds { result.scenario == scenario and result.now() == 0s }
+
   scenario.validate()
 
+  line = Line(scenario.main, scenario.standby, scenario.classes, scenario.priority_allowance)
   var simulation = Simulation {
     agenda: Agenda.new(),
-    line: Line(scenario.main, scenario.standby, scenario.classes, scenario.priority_allowance),
-    failover: Failover(scenario.probing),
+    prober: Prober(scenario.probing, line.wire(:main)),
+    line,
     listeners: scenario.calls.map(call => Listener(call)),
     connections: scenario.transfers.map(transfer => Connection(transfer)),
     histograms: List.filled(scenario.classes.size, Histogram()),
+    scenario: proof_only(scenario),
   }
 
-  simulation.plan_probe(0s)
   for index in 0..scenario.calls.size { simulation.plan_speech(index, 0) }
   for index, transfer in scenario.transfers {
     simulation.agenda.add(transfer.start, :transfer_starts(index))
@@ -74,42 +77,39 @@ export fn Simulation.new(scenario: Scenario) -> Simulation fails Problem {
 // Simulates everything up to and including `end`, and does nothing if that has been done already.
 // Running in several steps gives the same results as running in one.
 export fn Simulation.run_until(edit self, end: Time) {
+  claim if end >= old @clock { @has_run_until(end) }
+
   @watch_until(end, _ => {})
 }
 
 // Like `run_until`, and also tells `watch` all that happens to each packet, in order. `watch` must
 // not use the simulation.
 export fn Simulation.watch_until(edit self, end: Time, watch: fn(PacketEvent)) {
-  loop {
-    landing = @line.next_landing()
-    event_at = @agenda.next_time() else panic("a probe is always under way")
-    at = earliest(earliest(event_at, landing?.ends_at), @line.next_send(@clock))
-    if at > end { break }
-    @clock = at
+  claim if end >= old @clock { @has_run_until(end) }
 
-    // Within one instant, sending comes last, so that it chooses among all that has been offered.
-    if landing is some(flight) and flight.ends_at == at {
-      @arrive(@line.land(flight.link))
-    } else if event_at == at {
-      @handle(@agenda.pop() else panic("next_time found an event"))
-    } else {
-      @note(@line.send(@failover.link, @clock), :sent(@failover.link))
-    }
-
+  while @step(end) {
     for event in @unreported { watch(event) }
     @unreported.clear()
   }
 
   @clock = max(@clock, end)
+  proof is_up_to_date(@prober, @clock)
+}
+
+// Traffic has moved just when the scenario's runs of probes say so.
+pub spec fn Simulation.has_run_until(self, end: Time) -> Bool {
+  @now() == end
+    and @active_link() == @prober.plan.link_at(end)
+    and @switches() == @prober.plan.switches_by(end)
 }
 
 export fn Simulation.now(self) -> Duration { @clock }
 
 // The link that packets are being sent on.
-export fn Simulation.active_link(self) -> LinkName { @failover.link }
+export fn Simulation.active_link(self) -> LinkName { @prober.failover.link }
 
 // Every move between the links so far, oldest first.
-export fn Simulation.switches(self) -> List<Switch> { @switch_log }
+export fn Simulation.switches(self) -> List<Switch> { @prober.switches }
 
 // Returns the totals since time 0, or none if there's no such class.
 export fn Simulation.class_report(self, index: Size) -> ClassReport? {
@@ -139,9 +139,37 @@ export fn Simulation.transfer_report(self, index: Size) -> TransferReport? {
 
 fn earliest(time: Duration, other: Duration?) -> Duration { min(time, other else time) }
 
+// Does the next thing that's due by `end`, or returns false if there's none.
+fn Simulation.step(edit self, end: Time) -> Bool {
+  claim if result {
+    @clock <= end
+  } else {
+    identical(self, old self) and end < @prober.probe.known_at
+  }
+
+  landing = @line.next_landing()
+  event_at = earliest(@prober.probe.known_at, @agenda.next_time())
+  at = earliest(earliest(event_at, landing?.ends_at), @line.next_send(@clock))
+  if at > end { return false }
+  if at < @clock { panic("nothing is planned for the past") }
+  @clock = at
+
+  // Within one instant, sending comes last, so that it chooses among all that has been offered.
+  if landing is some(flight) and flight.ends_at == at {
+    @arrive(@line.land(flight.link))
+  } else if @prober.probe.known_at == at {
+    @prober.end_probe(@line.wire(:main))
+  } else if event_at == at {
+    @handle(@agenda.pop() else panic("next_time found an event"))
+  } else {
+    @note(@line.send(@active_link(), @clock), :sent(@active_link()))
+  }
+
+  true
+}
+
 fn Simulation.handle(edit self, event: Event) {
   match event {
-    :probe_ends(probe) => @end_probe(probe)
     :call_speaks(index, number) => @speak(index, number)
     :transfer_starts(index) => @fill_window(index)
     :ack_arrives(index, ack) => @acknowledge(index, ack)
@@ -174,18 +202,6 @@ fn Simulation.arrive(edit self, flight: Flight) {
       if wire.stays_up(@clock, back_at) { @agenda.add(back_at, :ack_arrives(index, ack)) }
     }
   }
-}
-
-fn Simulation.plan_probe(edit self, at: Duration) {
-  probe = @failover.probe(@line.wire(:main), at)
-  @agenda.add(probe.known_at, :probe_ends(probe))
-}
-
-fn Simulation.end_probe(edit self, probe: Probe) {
-  before = @failover.link
-  @failover.record(probe.succeeded)
-  if @failover.link != before { @switch_log.push(Switch { at: @clock, to: @failover.link }) }
-  @plan_probe(probe.sent_at + @failover.probing.interval)
 }
 
 fn Simulation.plan_speech(edit self, index: Size, number: Size) {

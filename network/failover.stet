@@ -15,6 +15,10 @@ pub type Failover {
 
 // How many results at the end of the history are `outcome`.
 pub spec fn final_run(history: [Bool], outcome: Bool) -> Int {
+  claim 0 <= result <= history.size
+  claim every index in history.size - result..history.size { history[index] == outcome }
+  claim result == history.size or history[history.size - result - 1] != outcome
+
   last = history.last() else return 0
   if last == outcome { final_run(history[..history.size - 1], outcome) + 1 } else { 0 }
 }
