@@ -77,11 +77,22 @@ pub data Call {
   playout_delay: Time,
 }
 
-pub fn Call.packet_count(self) -> Size { @duration.micros().ceil_div(@packet_interval.micros()) }
+pub fn Call.packet_count(self) -> Size {
+  claim 0 <= result * @packet_interval.micros() - @duration.micros() < @packet_interval.micros()
+
+  @duration.micros().ceil_div(@packet_interval.micros())
+}
 
 pub fn Call.spoken_at(self, number: Size) -> Duration { @start + @packet_interval * number }
 
-pub fn Call.played_at(self, number: Size) -> Duration { @spoken_at(number) + @playout_delay }
+pub fn Call.played_at(self, number: Size) -> Duration {
+  claim if number <= @packet_count() {
+    result.micros()
+      == @start.micros() + number * @packet_interval.micros() + @playout_delay.micros()
+  }
+
+  @spoken_at(number) + @playout_delay
+}
 
 // Bytes that all have to arrive, as over TCP. A teller's request is a small one, and a backup is a
 // large one.

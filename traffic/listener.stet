@@ -23,14 +23,39 @@ pub type Listener {
   // The packets that came in time, in order. Runs keep a long call from needing much memory.
   heard: List<Run> = [],
 }
+  claim are_in_order(@heard, 0)
 
-pub fn Listener.new(call: Call) -> Listener { Listener { call } }
+// Whether no run is empty, and each begins at least `space` after those before it end.
+spec fn are_in_order(runs: [Run], space: Int) -> Bool {
+  every index, run in runs {
+    run.first < run.end and every earlier in 0..index { runs[earlier].end + space <= run.first }
+  }
+}
 
-// Packets can come in any order, as they do when traffic moves to a quicker link, but only once.
+spec fn covers(runs: [Run], number: Int) -> Bool {
+  any run in runs { run.first <= number < run.end }
+}
+
+pub spec fn Listener.has_heard(self, number: Int) -> Bool { covers(@heard, number) }
+
+pub fn Listener.new(call: Call) -> Listener {
+  claim result.call == call and every number: Size { not result.has_heard(number) }
+
+  Listener { call }
+}
+
+// Packets can come in any order, as they do when traffic moves to a quicker link.
 pub fn Listener.receive(edit self, number: Size, now: Time) {
+  claim @call == old @call
+  claim every other: Size {
+    @has_heard(other)
+      == ((old self).has_heard(other) or (other == number and now <= @call.played_at(number)))
+  }
+
   if now > @call.played_at(number) { return }
 
-  at = @heard.partition_point(run => run.first < number)
+  at = @heard.partition_point(run => run.first <= number)
+  if at > 0 and number < @heard[at - 1].end { return }
   if at > 0 and @heard[at - 1].end == number {
     @heard[at - 1].end += 1
   } else {
@@ -39,9 +64,17 @@ pub fn Listener.receive(edit self, number: Size, now: Time) {
 }
 
 pub fn Listener.report(self, now: Time) -> CallReport {
+  claim @is_described_by(result, now)
+
   packets_due = @packets_due(now)
   var report = CallReport { packets_due }
-  for run in @missed(packets_due) {
+  missed = @missed(packets_due)
+  for index, run in missed {
+    invariant report.packets_due == packets_due and report.gaps.size == index
+    invariant every earlier, gap in report.gaps { is_gap_of(gap, missed[earlier], @call) }
+    invariant report.packets_missed == missed[..index].sum(each => each.end - each.first)
+    invariant report.totals_its_gaps(@call)
+
     duration = @call.packet_interval * (run.end - run.first)
     report.packets_missed += run.end - run.first
     report.silence += duration
@@ -52,20 +85,107 @@ pub fn Listener.report(self, now: Time) -> CallReport {
   report
 }
 
+// Whether this is the one right report at `now`.
+pub spec fn Listener.is_described_by(self, report: CallReport, now: Time) -> Bool {
+  @are_due(report.packets_due, now)
+    and report.packets_missed == @count_missed(report.packets_due)
+    and every moment: Duration {
+      report.is_silent_at(moment) == @is_silent_at(moment, report.packets_due)
+    }
+    and report.has_separate_gaps()
+    and report.totals_its_gaps(@call)
+}
+
+// Whether the packets whose time to be played has come are just the first `due`.
+spec fn Listener.are_due(self, due: Int, now: Time) -> Bool {
+  0 <= due <= @call.packet_count() and every number in 0..@call.packet_count() {
+    (number < due) == (@call.played_at(number) <= now)
+  }
+}
+
+spec fn Listener.count_missed(self, due: Int) -> Int {
+  range_list(0, due).count(number => not @has_heard(number))
+}
+
+// Whether the packet that should be playing at that moment is due, and wasn't heard.
+spec fn Listener.is_silent_at(self, moment: Duration, due: Int) -> Bool {
+  elapsed = moment.micros() - @call.start.micros() - @call.playout_delay.micros()
+  number = elapsed / @call.packet_interval.micros()
+  elapsed >= 0 and number < due and not @has_heard(number)
+}
+
+spec fn CallReport.is_silent_at(self, moment: Duration) -> Bool {
+  any gap in @gaps { gap.start <= moment < gap.start + gap.duration }
+}
+
+// The gaps are in order, with speech between them, so one silence is never reported as two.
+spec fn CallReport.has_separate_gaps(self) -> Bool {
+  every index, gap in @gaps {
+    gap.duration > 0s
+      and every earlier in @gaps[..index] { earlier.start + earlier.duration < gap.start }
+  }
+}
+
+spec fn CallReport.totals_its_gaps(self, call: Call) -> Bool {
+  @silence.micros() == @gaps.sum(gap => gap.duration.micros())
+    and @silence.micros() == @packets_missed * call.packet_interval.micros()
+    and every gap in @gaps { gap.duration <= @longest_gap }
+    and if @gaps.is_empty() {
+      @longest_gap == 0s
+    } else {
+      any gap in @gaps { gap.duration == @longest_gap }
+    }
+}
+
+spec fn is_gap_of(gap: Gap, run: Run, call: Call) -> Bool {
+  offset = call.start.micros() + call.playout_delay.micros()
+  gap.start.micros() == offset + run.first * call.packet_interval.micros()
+    and (gap.start + gap.duration).micros() == offset + run.end * call.packet_interval.micros()
+}
+
 fn Listener.packets_due(self, now: Time) -> Size {
+  claim @are_due(result, now)
+
   if now < @call.played_at(0) { return 0 }
   min((now - @call.played_at(0)) / @call.packet_interval + 1, @call.packet_count())
 }
 
 // Returns the runs that weren't heard, among the first `due` packets.
 fn Listener.missed(self, due: Size) -> List<Run> {
+  claim are_in_order(result, 1) and every run in result { run.end <= due }
+  claim every number: Size {
+    covers(result, number) == (number < due and not @has_heard(number))
+  }
+
+  claim result.sum(run => run.end - run.first) == @count_missed(due)
+
   var missed = List<Run>(), first: Size = 0
-  for run in @heard {
+  for index, run in @heard {
+    invariant first == if index == 0 { 0 } else { @heard[index - 1].end }
+    invariant are_in_order(missed, 1) and every each in missed { each.end < min(first, due) }
+    invariant every number: Size {
+      covers(missed, number) == (number < min(first, due) and not @has_heard(number))
+    }
+
+    invariant missed.sum(each => each.end - each.first) == @count_missed(min(first, due))
+
     if run.first >= due { break }
     if first < run.first { missed.push(Run { first, end: run.first }) }
+    proof count_stretch(self, first, run.first, false)
+    proof count_stretch(self, run.first, min(run.end, due), true)
     first = run.end
   }
 
+  proof count_stretch(self, min(first, due), due, false)
   if first < due { missed.push(Run { first, end: due }) }
   missed
+}
+
+proof fn count_stretch(listener: Listener, first: Int, end: Int, is_heard: Bool) {
+  require 0 <= first <= end, every number in first..end { listener.has_heard(number) == is_heard }
+
+  claim listener.count_missed(end) - listener.count_missed(first)
+    == if is_heard { 0 } else { end - first }
+
+  if first < end { count_stretch(listener, first, end - 1, is_heard) }
 }

@@ -28,6 +28,12 @@ test "a packet isn't missed until it's due" {
   expect listener.report(1100ms).gaps == [Gap { start: 1100ms, duration: 20ms }]
 }
 
+test "a second copy of a packet changes nothing" {
+  var listener = Listener(short_call)
+  for number in [0, 1, 2, 1, 0, 2] { listener.receive(number, 1100ms) }
+  expect listener.report(1160ms).gaps == [Gap { start: 1160ms, duration: 20ms }]
+}
+
 type DelayMs = Int where 0 <= it <= 130
 type NowMs = Int where 1050 <= it <= 1350
 
