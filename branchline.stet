@@ -2,7 +2,8 @@
 
 import ./agenda { Agenda }
 import ./delays { Delays, Histogram }
-import ./network/line { Flight, Line, PacketCounts }
+import ./network/journal { PacketEvent }
+import ./network/line { Line, PacketCounts }
 import ./network/packet { Packet }
 import ./network/prober { Prober, Switch, is_up_to_date }
 import ./scenario { LinkName, Problem, Scenario, Time }
@@ -16,11 +17,6 @@ pub data ClassReport {
   // It covers the delivered packets, and is none until there is one.
   delays: Delays?,
 }
-
-// A packet is first queued or dropped. Once it has been sent, it's delivered or dropped.
-pub type Stage = queued | dropped_by_queue | sent(LinkName) | delivered | dropped_by_outage
-
-pub data PacketEvent { at: Duration, packet: Packet, stage: Stage }
 
 type Event =
   // A call's position, and the number of its next packet.
@@ -40,14 +36,24 @@ pub type Simulation {
   connections: List<Connection>,
   // One for each class.
   histograms: List<Histogram>,
-  // What has happened to packets in the step that's under way.
-  unreported: List<PacketEvent> = [],
   scenario: ProofOnly<Scenario>,
 }
   claim every method { @scenario == old @scenario }
   claim @line.wire(:main).link == @scenario.main and @line.wire(:standby).link == @scenario.standby
   claim @prober.plan.main == @scenario.main and @prober.plan.probing == @scenario.probing
   claim @prober.has_reached(@clock)
+  // Each packet has gone by the link that the runs of probes had chosen at that moment.
+  claim every event in @history() {
+    if event.stage is :sent(link) {
+      0s <= event.at <= @clock and link == @prober.plan.link_at(event.at)
+    }
+  }
+
+// All that has happened to packets since time 0.
+pub spec fn Simulation.history(self) -> [PacketEvent] { @line.journal.history }
+
+// The part of the history that has been passed to a watcher.
+pub spec fn Simulation.reported(self) -> [PacketEvent] { @line.journal.reported }
 
 // Starts at time 0, on the main link. It keeps nothing that the scenario points to.
 export fn Simulation.new(scenario: Scenario) -> Simulation fails Problem {
@@ -88,8 +94,8 @@ export fn Simulation.watch_until(edit self, end: Time, watch: fn(PacketEvent)) {
   claim if end >= old @clock { @has_run_until(end) }
 
   while @step(end) {
-    for event in @unreported { watch(event) }
-    @unreported.clear()
+    for event in @line.journal.unreported { watch(event) }
+    @line.mark_reported()
   }
 
   @clock = max(@clock, end)
@@ -156,13 +162,14 @@ fn Simulation.step(edit self, end: Time) -> Bool {
 
   // Within one instant, sending comes last, so that it chooses among all that has been offered.
   if landing is some(flight) and flight.ends_at == at {
-    @arrive(@line.land(flight.link))
+    @arrive(flight.link)
   } else if @prober.probe.known_at == at {
     @prober.end_probe(@line.wire(:main))
   } else if event_at == at {
     @handle(@agenda.pop() else panic("next_time found an event"))
   } else {
-    @note(@line.send(@active_link(), @clock), :sent(@active_link()))
+    proof is_up_to_date(@prober, @clock)
+    _ = @line.send(@active_link(), @clock)
   }
 
   true
@@ -177,17 +184,9 @@ fn Simulation.handle(edit self, event: Event) {
   }
 }
 
-fn Simulation.note(edit self, packet: Packet, stage: Stage) {
-  @unreported.push(PacketEvent { at: @clock, packet, stage })
-}
-
-fn Simulation.offer(edit self, packet: Packet) {
-  @note(packet, if @line.offer(packet) { :queued } else { :dropped_by_queue })
-}
-
-fn Simulation.arrive(edit self, flight: Flight) {
+fn Simulation.arrive(edit self, link: LinkName) {
+  flight = @line.land(link, @clock)
   packet = flight.packet
-  @note(packet, if flight.is_lost { :dropped_by_outage } else { :delivered })
   if flight.is_lost { return }
   @histograms[packet.traffic_class].add(@clock - packet.offered_at)
 
@@ -197,7 +196,7 @@ fn Simulation.arrive(edit self, flight: Flight) {
       ack = @connections[index].receive(packet, @clock)
 
       // The reply goes back by the link that the packet came on.
-      wire = @line.wire(flight.link)
+      wire = @line.wire(link)
       back_at = @clock + wire.delay
       if wire.stays_up(@clock, back_at) { @agenda.add(back_at, :ack_arrives(index, ack)) }
     }
@@ -213,7 +212,7 @@ fn Simulation.plan_speech(edit self, index: Size, number: Size) {
 
 fn Simulation.speak(edit self, index: Size, number: Size) {
   call = @listeners[index].call
-  @offer(Packet {
+  _ = @line.offer(Packet {
     flow: :call(index),
     number,
     serial: number,
@@ -230,7 +229,7 @@ fn Simulation.speak(edit self, index: Size, number: Size) {
 fn Simulation.fill_window(edit self, index: Size) {
   transfer = @connections[index].transfer
   while @connections[index].sender.send(@clock) is some(transmission) {
-    @offer(Packet {
+    _ = @line.offer(Packet {
       flow: :transfer(index),
       number: transmission.segment,
       serial: transmission.serial,

@@ -1,3 +1,4 @@
+import ./network/journal { Stage }
 import ./scenario { Allowance, Call, Link, Outage, Probing, TrafficClass, Transfer, max_time }
 import ./traffic/listener { Gap }
 

@@ -1,10 +1,27 @@
 // Rules that span many calls. Each function here makes the real calls, and its claim covers every
 // run of them.
 
+import ./branchline { Simulation }
 import ./network/bucket { capacity }
+import ./network/journal { PacketEvent }
 import ./network/packet { Packet, microbits_per_byte }
 import ./network/scheduler { Scheduler }
 import ./scenario { Time }
+
+// A watcher is told the whole history that the rules are claimed of, once and in order.
+pub fn watcher_sees_the_history(edit simulation: Simulation, end: Time) -> ProofOnly<Bool> {
+  claim result
+
+  spec before = simulation
+  var seen = List<PacketEvent>()
+  simulation.watch_until(end, event => seen.push(event))
+  proof_only(
+    if before.reported() == before.history() {
+      simulation.reported() == simulation.history()
+        and simulation.history() == before.history() + seen
+    }
+  )
+}
 
 pub type Step = enqueue(Packet) | dequeue | wait_until(Time)
 

@@ -1,5 +1,6 @@
 // The branch's connection. One set of queues feeds whichever link is in use, a packet at a time.
 
+import ./journal { Journal, PacketEvent }
 import ./packet { Packet }
 import ./scheduler { Scheduler }
 import ./wire { Wire }
@@ -35,7 +36,11 @@ pub type Line {
   // When the last bit of the latest packet leaves.
   busy_until: Duration = 0s,
   tallies: List<Tally>,
+  pub readonly journal: Journal = Journal(),
 }
+  claim every method {
+    @wire(:main).link == old @wire(:main).link and @wire(:standby).link == old @wire(:standby).link
+  }
   claim @tallies.size == @scheduler.class_count()
   // No packet goes missing.
   claim every class, tally in @tallies {
@@ -67,10 +72,17 @@ pub fn Line.offer(edit self, packet: Packet) -> Bool {
     tally.offered == (old @tallies)[class].offered + Int(class == packet.traffic_class)
   }
 
+  claim @has_noted(old self, PacketEvent {
+    at: packet.offered_at,
+    packet,
+    stage: if result { :queued } else { :dropped_by_queue },
+  })
+
   is_queued = @scheduler.enqueue(packet)
   edit tally = @tallies[packet.traffic_class]
   tally.offered += 1
   if not is_queued { tally.dropped_by_queue += 1 }
+  @journal.note(packet.offered_at, packet, if is_queued { :queued } else { :dropped_by_queue })
   is_queued
 }
 
@@ -83,12 +95,15 @@ pub fn Line.next_send(self, now: Time) -> Duration? {
 pub fn Line.send(edit self, link: LinkName, now: Time) -> Packet {
   require @next_send(now) == now
 
+  claim @has_noted(old self, PacketEvent { at: now, packet: result, stage: :sent(link) })
+
   packet = @scheduler.dequeue(now) else panic("next_send found a packet")
   edit route = if link is :main { @main } else { @standby }
   @busy_until = now + route.wire.transmit(packet.bytes)
   ends_at = @busy_until + route.wire.delay
   is_lost = not route.wire.stays_up(now, ends_at)
   route.flights.push_back(Flight { packet, link, ends_at, is_lost })
+  @journal.note(now, packet, :sent(link))
   packet
 }
 
@@ -100,12 +115,30 @@ pub fn Line.next_landing(self) -> Flight? {
 }
 
 // Ends the first flight on a link, which has to have one.
-pub fn Line.land(edit self, link: LinkName) -> Flight {
+pub fn Line.land(edit self, link: LinkName, now: Time) -> Flight {
+  claim @has_noted(old self, PacketEvent {
+    at: now,
+    packet: result.packet,
+    stage: if result.is_lost { :dropped_by_outage } else { :delivered },
+  })
+
   edit route = if link is :main { @main } else { @standby }
   flight = route.flights.pop_front() else panic("next_landing found a flight on this link")
   edit tally = @tallies[flight.packet.traffic_class]
   if flight.is_lost { tally.dropped_by_outage += 1 } else { tally.delivered += 1 }
+  @journal.note(now, flight.packet, if flight.is_lost { :dropped_by_outage } else { :delivered })
   flight
+}
+
+pub fn Line.mark_reported(edit self) {
+  claim @journal.history == old @journal.history and @journal.reported == @journal.history
+
+  @journal.mark_reported()
+}
+
+pub spec fn Line.has_noted(self, before: Line, event: PacketEvent) -> Bool {
+  @journal.history == before.journal.history + [event]
+    and @journal.reported == before.journal.reported
 }
 
 // Returns none if there's no such class.

@@ -27,7 +27,7 @@ test "a packet is counted in one place at each stage" {
   _ = line.send(:main, 0s)
   expect line.next_send(0s) == 1ms
   _ = line.send(:main, 1ms)
-  expect line.land(:main).ends_at == 6ms
+  expect line.land(:main, 6ms).ends_at == 6ms
   expect line.counts(0) == PacketCounts {
     offered: 5,
     delivered: 1,
@@ -44,7 +44,7 @@ test "an outage drops a packet that's already on its way" {
   var line = line_with([Outage { start: 3ms, duration: 1us }])
   expect line.offer(numbered(0))
   _ = line.send(:main, 0s)
-  expect line.land(:main).is_lost
+  expect line.land(:main, 6ms).is_lost
   expect line.counts(0) is some(PacketCounts { delivered: 0, dropped_by_outage: 1, .. })
   expect line.next_send(6ms) is none and line.next_landing() is none
 }
@@ -55,6 +55,6 @@ test "a packet on the main link overtakes one on the standby" {
   _ = line.send(:standby, 0s)
   _ = line.send(:main, 10ms)
   expect line.next_landing()?.ends_at == 16ms
-  expect line.land(:main).packet.number == 1
+  expect line.land(:main, 16ms).packet.number == 1
   expect line.next_landing()?.ends_at == 60ms
 }

@@ -2,7 +2,8 @@
 // scenario and from what a watcher saw, and uses none of the library's helpers.
 
 import ./sketches { Digit, Sketch, busy_time, is_down, watch }
-import /branchline { PacketEvent, Simulation, Stage }
+import /branchline { Simulation }
+import /network/journal { PacketEvent, Stage }
 import /network/prober { Switch }
 import /scenario { Call, Flow, Link, LinkName, Scenario, Time }
 import /traffic/listener { CallReport, Gap }

@@ -1,6 +1,7 @@
 // Small scenarios for tests to generate. They're crowded, and their times often coincide.
 
-import /branchline { PacketEvent, Simulation }
+import /branchline { Simulation }
+import /network/journal { PacketEvent }
 import /scenario {
   Allowance, Call, Interval, Link, Outage, Probing, Scenario, Time, TrafficClass, Transfer,
 }
