@@ -2,11 +2,12 @@
 
 import ./agenda { Agenda }
 import ./delays { Delays, Histogram }
+import ./network/history { has_arrived }
 import ./network/journal { PacketEvent }
 import ./network/line { Line, PacketCounts }
 import ./network/packet { Packet }
 import ./network/prober { Prober, Switch, is_up_to_date }
-import ./scenario { LinkName, Problem, Scenario, Time }
+import ./scenario { LinkName, Problem, Scenario, Time, max_time }
 import ./traffic/connection { Connection, TransferReport }
 import ./traffic/listener { CallReport, Listener }
 import ./traffic/segments
@@ -48,6 +49,21 @@ pub type Simulation {
       0s <= event.at <= @clock and link == @prober.plan.link_at(event.at)
     }
   }
+  claim @line.class_count() == @scenario.classes.size
+  claim @listeners.size == @scenario.calls.size and @connections.size == @scenario.transfers.size
+  // A caller has heard just the packets that were delivered in time to be played.
+  claim every index, listener in @listeners {
+    listener.call == @scenario.calls[index] and every number: Size {
+      listener.has_heard(number)
+        == has_arrived(@history(), :call(index), number, listener.call.played_at(number))
+    }
+  }
+  // A transfer has received just the segments that were delivered.
+  claim every index, connection in @connections {
+    connection.transfer == @scenario.transfers[index] and every segment: Size {
+      connection.has(segment) == has_arrived(@history(), :transfer(index), segment, max_time)
+    }
+  }
 
 // All that has happened to packets since time 0.
 pub spec fn Simulation.history(self) -> [PacketEvent] { @line.journal.history }
@@ -57,6 +73,8 @@ pub spec fn Simulation.reported(self) -> [PacketEvent] { @line.journal.reported 
 
 // Starts at time 0, on the main link. It keeps nothing that the scenario points to.
 export fn Simulation.new(scenario: Scenario) -> Simulation fails Problem {
+  claim succeeds == scenario.is_valid()
+  claim if succeeds { result.history().is_empty() and result.reported().is_empty() }
   claim if succeeds { result.scenario == scenario and result.now() == 0s }
 
   scenario.validate()
@@ -120,6 +138,7 @@ export fn Simulation.switches(self) -> List<Switch> { @prober.switches }
 // Returns the totals since time 0, or none if there's no such class.
 export fn Simulation.class_report(self, index: Size) -> ClassReport? {
   // No packet goes missing.
+  claim (result is none) == (index >= @scenario.classes.size)
   claim if result is some(report) { report.packets.add_up() }
 
   ClassReport { packets: try @line.counts(index), delays: @histograms[index].summary() }
@@ -127,6 +146,9 @@ export fn Simulation.class_report(self, index: Size) -> ClassReport? {
 
 // Returns none if there's no such call.
 export fn Simulation.call_report(self, index: Size) -> CallReport? {
+  claim (result is none) == (index >= @scenario.calls.size)
+  claim if result is some(report) { @listeners[index].is_described_by(report, @clock) }
+
   (try @listeners.get(index)).report(@clock)
 }
 
@@ -139,6 +161,8 @@ export fn Simulation.transfer_report(self, index: Size) -> TransferReport? {
       and (report.duration is not none)
         == (report.bytes_delivered == @connections[index].transfer.bytes)
   }
+
+  claim if result is some(report) { @connections[index].has_just(report.bytes_delivered) }
 
   (try @connections.get(index)).report()
 }

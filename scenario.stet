@@ -140,7 +140,22 @@ fn Flow.label(self) -> Text {
   }
 }
 
+pub spec fn Scenario.is_valid(self) -> Bool {
+  @probing.timeout <= @probing.interval
+    and every call in @calls { @can_carry(call.traffic_class, call.packet_bytes) }
+    and every transfer in @transfers {
+      @can_carry(transfer.traffic_class, min(transfer.bytes + 40, 1500))
+    }
+}
+
+spec fn Scenario.can_carry(self, traffic_class: Size, bytes: Int) -> Bool {
+  @classes.get(traffic_class) is some(class)
+    and (class.service is not :priority or bytes <= @priority_allowance.burst_bytes)
+}
+
 pub fn Scenario.validate(self) {
+  claim succeeds == @is_valid()
+
   if @probing.timeout > @probing.interval { fail Problem.probe_timeout_too_long }
   for index, call in @calls {
     @validate_flow(:call(index), call.traffic_class, call.packet_bytes)

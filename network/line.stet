@@ -62,6 +62,8 @@ pub fn Line.new(main: Link, standby: Link, classes: [TrafficClass], allowance: A
   }
 }
 
+pub spec fn Line.class_count(self) -> Size { @tallies.size }
+
 pub fn Line.wire(self, link: LinkName) -> read Wire {
   if link is :main { @main.wire } else { @standby.wire }
 }

@@ -32,6 +32,15 @@ pub fn Connection.new(transfer: Transfer) -> Connection {
   Connection { transfer, sender: Sender(transfer.bytes), received: Segments(transfer.bytes) }
 }
 
+pub spec fn Connection.has(self, segment: Size) -> Bool { @received.has(segment) }
+
+// Whether it has that many of the transfer's first bytes, and not the next.
+pub spec fn Connection.has_just(self, bytes: Int) -> Bool {
+  0 <= bytes <= @transfer.bytes
+    and every byte in 0..bytes { @has(byte / 1460) }
+    and (bytes == @transfer.bytes or not @has(bytes / 1460))
+}
+
 // Takes a packet at the far end, and returns the reply.
 pub fn Connection.receive(edit self, packet: Packet, now: Time) -> Ack {
   claim every segment: Size {
@@ -52,7 +61,7 @@ pub fn Connection.receive(edit self, packet: Packet, now: Time) -> Ack {
 
 pub fn Connection.report(self) -> TransferReport {
   claim result.bytes_delivered == @received.bytes_in_order()
-  claim result.bytes_delivered <= @transfer.bytes
+  claim @has_just(result.bytes_delivered)
   claim (result.duration is not none) == (result.bytes_delivered == @transfer.bytes)
 
   TransferReport {
