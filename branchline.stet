@@ -2,7 +2,7 @@
 
 import ./agenda { Agenda }
 import ./delays { Delays, Histogram }
-import ./network/history { has_arrived }
+import ./network/history { has_arrived, keeps_to_allowance }
 import ./network/journal { PacketEvent }
 import ./network/line { Line, PacketCounts }
 import ./network/packet { Packet }
@@ -49,7 +49,10 @@ pub type Simulation {
       0s <= event.at <= @clock and link == @prober.plan.link_at(event.at)
     }
   }
-  claim @line.class_count() == @scenario.classes.size
+  claim @line.classes == @scenario.classes and @line.allowance() == @scenario.priority_allowance
+  claim @line.latest() <= @clock
+  // Priority traffic never exceeds its allowance while others wait.
+  claim keeps_to_allowance(@history(), @scenario.classes, @scenario.priority_allowance)
   claim @listeners.size == @scenario.calls.size and @connections.size == @scenario.transfers.size
   // A caller has heard just the packets that were delivered in time to be played.
   claim every index, listener in @listeners {

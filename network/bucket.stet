@@ -25,3 +25,12 @@ pub fn Bucket.spend(edit self, bytes: PacketBytes, now: Time) -> Bool {
   (@credit, @spent_at) = (left, now)
   true
 }
+
+// Credit builds up at the allowance's full rate, until there's a whole burst.
+pub proof fn earns_its_rate(bucket: Bucket, earlier: Time, later: Time) {
+  require bucket.spent_at <= earlier <= later
+
+  spec earned = bucket.allowance.bits_per_second * (later.micros() - earlier.micros())
+  claim bucket.credit_at(later)
+    == min(bucket.credit_at(earlier) + earned, bucket.allowance.burst_bytes * 8 * 1s.micros())
+}

@@ -1,10 +1,14 @@
 // The branch's connection. One set of queues feeds whichever link is in use, a packet at a time.
 
+part proofs/line
+
+import ./bucket { Bucket, earns_its_rate }
+import ./history { bytes_ahead, keeps_to_allowance, others_wait, waiting }
 import ./journal { Journal, PacketEvent }
 import ./packet { Packet }
 import ./scheduler { Scheduler }
 import ./wire { Wire }
-import /scenario { Allowance, Link, LinkName, Time, TrafficClass }
+import /scenario { Allowance, Link, LinkName, Time, TrafficClass, max_time }
 
 // Where a class's packets are. `offered` is the sum of the others.
 pub data PacketCounts {
@@ -37,7 +41,17 @@ pub type Line {
   busy_until: Duration = 0s,
   tallies: List<Tally>,
   pub readonly journal: Journal = Journal(),
+  pub readonly classes: ProofOnly<List<TrafficClass>>,
 }
+  claim every method {
+    @classes == old @classes and @allowance() == (old self).allowance()
+  }
+  claim @scheduler.has_classes(@classes)
+  claim every class in 0..@classes.size {
+    @scheduler.queued(class) == waiting(@journal.history, class)
+  }
+  claim pays_for(@scheduler.bucket, @journal.history, @classes)
+  claim keeps_to_allowance(@journal.history, @classes, @allowance())
   claim every method {
     @wire(:main).link == old @wire(:main).link and @wire(:standby).link == old @wire(:standby).link
   }
@@ -54,15 +68,22 @@ pub type Line {
   }
 
 pub fn Line.new(main: Link, standby: Link, classes: [TrafficClass], allowance: Allowance) -> Line {
+  claim result.classes == classes
+    and result.allowance() == allowance
+    and result.journal.history.is_empty()
+
   Line {
     scheduler: Scheduler(classes, allowance),
     main: Route { wire: Wire(main) },
     standby: Route { wire: Wire(standby) },
     tallies: List.filled(classes.size, Tally {}),
+    classes: proof_only(classes),
   }
 }
 
-pub spec fn Line.class_count(self) -> Size { @tallies.size }
+pub spec fn Line.allowance(self) -> Allowance { @scheduler.bucket.allowance }
+
+pub spec fn Line.latest(self) -> Duration { latest(@journal.history) }
 
 pub fn Line.wire(self, link: LinkName) -> read Wire {
   if link is :main { @main.wire } else { @standby.wire }
@@ -70,6 +91,8 @@ pub fn Line.wire(self, link: LinkName) -> read Wire {
 
 // Returns false if the packet is dropped, because its queue is full.
 pub fn Line.offer(edit self, packet: Packet) -> Bool {
+  proved require @latest() <= packet.offered_at <= max_time
+
   claim every class, tally in @tallies {
     tally.offered == (old @tallies)[class].offered + Int(class == packet.traffic_class)
   }
@@ -80,11 +103,15 @@ pub fn Line.offer(edit self, packet: Packet) -> Bool {
     stage: if result { :queued } else { :dropped_by_queue },
   })
 
+  spec before = self
   is_queued = @scheduler.enqueue(packet)
   edit tally = @tallies[packet.traffic_class]
   tally.offered += 1
   if not is_queued { tally.dropped_by_queue += 1 }
   @journal.note(packet.offered_at, packet, if is_queued { :queued } else { :dropped_by_queue })
+  proof stays_within_allowance(
+    before.scheduler.bucket, @scheduler.bucket, @journal.history, @classes,
+  )
   is_queued
 }
 
@@ -96,9 +123,11 @@ pub fn Line.next_send(self, now: Time) -> Duration? {
 // Starts to send the packet whose turn it is, and returns it.
 pub fn Line.send(edit self, link: LinkName, now: Time) -> Packet {
   require @next_send(now) == now
+  proved require @latest() <= now
 
   claim @has_noted(old self, PacketEvent { at: now, packet: result, stage: :sent(link) })
 
+  spec before = self
   packet = @scheduler.dequeue(now) else panic("next_send found a packet")
   edit route = if link is :main { @main } else { @standby }
   @busy_until = now + route.wire.transmit(packet.bytes)
@@ -106,6 +135,10 @@ pub fn Line.send(edit self, link: LinkName, now: Time) -> Packet {
   is_lost = not route.wire.stays_up(now, ends_at)
   route.flights.push_back(Flight { packet, link, ends_at, is_lost })
   @journal.note(now, packet, :sent(link))
+  prove before.scheduler.others_wait() == others_wait(before.journal.history, @classes)
+  proof stays_within_allowance(
+    before.scheduler.bucket, @scheduler.bucket, @journal.history, @classes,
+  )
   packet
 }
 
@@ -118,6 +151,8 @@ pub fn Line.next_landing(self) -> Flight? {
 
 // Ends the first flight on a link, which has to have one.
 pub fn Line.land(edit self, link: LinkName, now: Time) -> Flight {
+  proved require @latest() <= now
+
   claim @has_noted(old self, PacketEvent {
     at: now,
     packet: result.packet,
@@ -129,6 +164,7 @@ pub fn Line.land(edit self, link: LinkName, now: Time) -> Flight {
   edit tally = @tallies[flight.packet.traffic_class]
   if flight.is_lost { tally.dropped_by_outage += 1 } else { tally.delivered += 1 }
   @journal.note(now, flight.packet, if flight.is_lost { :dropped_by_outage } else { :delivered })
+  proof stays_within_allowance(@scheduler.bucket, @scheduler.bucket, @journal.history, @classes)
   flight
 }
 
@@ -166,3 +202,5 @@ pub spec fn PacketCounts.add_up(self) -> Bool {
 fn Route.in_flight(self, class: Int) -> Int {
   @flights.count(flight => flight.packet.traffic_class == class)
 }
+
+spec fn latest(history: [PacketEvent]) -> Duration { history.last()?.at else 0s }

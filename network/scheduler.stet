@@ -24,6 +24,7 @@ pub type Scheduler {
 
 pub fn Scheduler.new(classes: [TrafficClass], allowance: Allowance) -> Scheduler {
   claim result.class_count() == classes.size and result.bucket.allowance == allowance
+  claim result.has_classes(classes)
   claim every index, class in classes {
     result.queued(index) == 0 and result.has_priority(index) == (class.service is :priority)
   }
@@ -123,6 +124,11 @@ fn Scheduler.dequeue_in_turn(edit self) -> Packet {
     @turn = if @turn + 1 < @queues.size { @turn + 1 } else { 0 }
     @queues[@turn].begin_turn()
   }
+}
+
+pub spec fn Scheduler.has_classes(self, classes: [TrafficClass]) -> Bool {
+  @queues.size == classes.size
+    and every index, queue in @queues { queue.service == classes[index].service }
 }
 
 pub spec fn Scheduler.has_same_classes(self, before: Scheduler) -> Bool {
