@@ -53,6 +53,11 @@ pub type Service =
   // Deficit round robin. The number is the quantum: the bytes that the class earns in each round.
   | round_robin(Quantum)
 
+// Priority traffic earns nothing in the round robin.
+pub spec fn Service.quantum(self) -> Int {
+  if self is :round_robin(bytes) { bytes } else { 0 }
+}
+
 pub data TrafficClass {
   service: Service,
   // How many packets can wait. One that finds the queue full is dropped.

@@ -1,8 +1,10 @@
 // Keeps a queue for each class, and chooses the packet to send next.
 
+part proofs/scheduler
+
 import ./bucket { Bucket }
 import ./packet { Packet, microbits_per_byte }
-import /scenario { Allowance, QueueLimit, Service, Time, TrafficClass }
+import /scenario { Allowance, QueueLimit, Service, Time, TrafficClass, max_packet_bytes }
 
 type Queue {
   service: Service,
@@ -21,6 +23,7 @@ pub type Scheduler {
   claim every class, queue in @queues {
     every packet in queue.packets.items() { packet.traffic_class == class }
   }
+  claim has_small_deficits(@queues, @turn)
 
 pub fn Scheduler.new(classes: [TrafficClass], allowance: Allowance) -> Scheduler {
   claim result.class_count() == classes.size and result.bucket.allowance == allowance
@@ -60,6 +63,10 @@ pub fn Scheduler.enqueue(edit self, packet: Packet) -> Bool {
 
   claim result == old (@queued(packet.traffic_class) < @queues[packet.traffic_class].limit)
   claim @has_same_classes(old self) and identical(@bucket, old @bucket)
+  claim every a in 0..@class_count() {
+    every b in 0..@class_count() { @lead(a, b) == (old self).lead(a, b) }
+  }
+
   claim every class in 0..@class_count() {
     @queued(class) == (old self).queued(class) + Int(result and class == packet.traffic_class)
   }
@@ -102,6 +109,8 @@ pub fn Scheduler.dequeue(edit self, now: Time) -> Packet? {
     identical(@bucket, old @bucket)
   }
 
+  claim if result is some(packet) { @has_counted(packet, old self) }
+
   others_wait = @others_wait()
   if @queues.find_where(queue => queue.is_urgent()) is some(class) {
     edit packets = @queues[class].packets
@@ -114,15 +123,30 @@ pub fn Scheduler.dequeue(edit self, now: Time) -> Packet? {
 fn Scheduler.dequeue_in_turn(edit self) -> Packet {
   claim @is_without(result, old self) and not @has_priority(result.traffic_class)
   claim identical(@bucket, old @bucket)
+  claim @has_counted(result, old self)
 
   loop {
-    invariant every class, queue in @queues {
-      identical(queue.packets, (old @queues)[class].packets)
+    invariant has_small_deficits(@queues, @turn)
+    invariant @queues.size == old @queues.size
+      and every class, queue in @queues { queue.service == (old @queues)[class].service }
+    invariant leads_moved(old @queues, old @turn, @queues, @turn, 0, 0)
+
+    spec before = @queues
+    spec last_turn = @turn
+    if @queues[@turn].pop_within_deficit() is some(packet) {
+      prove packet.traffic_class == @turn
+      prove every class, queue in @queues {
+        queue.packets.size == before[class].packets.size - Int(class == @turn)
+      }
+
+      prove every class, queue in before { queue.packets.size == (old @queues)[class].packets.size }
+      proof sending_moves_leads(before, @queues, @turn, packet)
+      return packet
     }
 
-    if @queues[@turn].pop_within_deficit() is some(packet) { return packet }
     @turn = if @turn + 1 < @queues.size { @turn + 1 } else { 0 }
     @queues[@turn].begin_turn()
+    proof a_turn_keeps_leads(before, @queues, last_turn, @turn)
   }
 }
 
@@ -144,6 +168,27 @@ pub spec fn Scheduler.is_without(self, packet: Packet, before: Scheduler) -> Boo
       @queued(class) == before.queued(class) - Int(class == packet.traffic_class)
     }
 }
+
+// How far class `a` is ahead of class `b` in the round robin, in bytes times the other's quantum.
+pub spec fn Scheduler.lead(self, a: Int, b: Int) -> Int { lead(@queues, @turn, a, b) }
+
+// Whether the lead between any two classes that still wait has moved by just that packet.
+pub spec fn Scheduler.has_counted(self, packet: Packet, before: Scheduler) -> Bool {
+  leads_moved(before.queues, before.turn, @queues, @turn, packet.traffic_class, packet.bytes)
+}
+
+// No class is ever more than a round and two packets ahead of another.
+pub proof fn leads_are_small(scheduler: Scheduler, classes: [TrafficClass], a: Size, b: Size) {
+  require scheduler.has_classes(classes) and a < classes.size and b < classes.size and a != b
+
+  spec first = classes[a].service.quantum()
+  spec second = classes[b].service.quantum()
+  claim if first > 0 and second > 0 {
+    0 < scheduler.lead(a, b) < first * second + max_packet_bytes * (first + second)
+  }
+}
+
+spec fn Queue.is_sharing(self) -> Bool { @service is not :priority and not @packets.is_empty() }
 
 fn Queue.is_urgent(self) -> Bool { @service is :priority and not @packets.is_empty() }
 
