@@ -2,7 +2,7 @@
 
 import ./agenda { Agenda }
 import ./delays { Delays, Histogram }
-import ./network/history { has_arrived, keeps_to_allowance }
+import ./network/history { has_arrived, keeps_to_allowance, shares_fairly }
 import ./network/journal { PacketEvent }
 import ./network/line { Line, PacketCounts }
 import ./network/packet { Packet }
@@ -53,6 +53,7 @@ pub type Simulation {
   claim @line.latest() <= @clock
   // Priority traffic never exceeds its allowance while others wait.
   claim keeps_to_allowance(@history(), @scenario.classes, @scenario.priority_allowance)
+  claim shares_fairly(@history(), @scenario.classes)
   claim @listeners.size == @scenario.calls.size and @connections.size == @scenario.transfers.size
   // A caller has heard just the packets that were delivered in time to be played.
   claim every index, listener in @listeners {

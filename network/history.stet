@@ -1,7 +1,7 @@
 // The terms that the rules are claimed in. Each is worked out from the events that a watcher sees.
 
 import ./journal { PacketEvent }
-import /scenario { Allowance, Flow, TrafficClass }
+import /scenario { Allowance, Flow, TrafficClass, max_packet_bytes }
 
 // Whether a copy of that part of the flow has been delivered by the deadline.
 pub spec fn has_arrived(
@@ -54,6 +54,40 @@ pub spec fn keeps_to_allowance(
           - allowance.burst_bytes
       ) * 8 * 1s.micros()
         <= allowance.bits_per_second * (history[last].at.micros() - history[first].at.micros())
+    }
+  }
+}
+
+pub spec fn bytes_sent(events: [PacketEvent], class: Int) -> Int {
+  events.sum(event => if event.packet.traffic_class == class and event.stage is :sent(_) {
+    event.packet.bytes
+  } else {
+    0
+  })
+}
+
+// Whether the class's queue is never empty, from just before event `first` to just before `end`.
+pub spec fn stays_busy(history: [PacketEvent], class: Int, first: Int, end: Int) -> Bool {
+  0 <= first
+    and end <= history.size
+    and every at in first..=end { waiting(history[..at], class) > 0 }
+}
+
+// While two round robin classes stay busy, they send in proportion to their quanta. Neither gets
+// ahead by as much as a round, plus a packet for each.
+pub spec fn shares_fairly(history: [PacketEvent], classes: [TrafficClass]) -> Bool {
+  every a, ahead in classes {
+    every b, behind in classes {
+      if ahead.service is :round_robin(quantum_a) and behind.service is :round_robin(quantum_b) {
+        every end in 0..=history.size {
+          every first in 0..=end {
+            if stays_busy(history, a, first, end) and stays_busy(history, b, first, end) {
+              (bytes_sent(history[first..end], a) - quantum_a - max_packet_bytes) * quantum_b
+                < (bytes_sent(history[first..end], b) + max_packet_bytes) * quantum_a
+            }
+          }
+        }
+      }
     }
   }
 }

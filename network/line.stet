@@ -3,10 +3,12 @@
 part proofs/line
 
 import ./bucket { Bucket, earns_its_rate }
-import ./history { bytes_ahead, keeps_to_allowance, others_wait, waiting }
+import ./history {
+  bytes_ahead, bytes_sent, keeps_to_allowance, others_wait, shares_fairly, stays_busy, waiting,
+}
 import ./journal { Journal, PacketEvent }
 import ./packet { Packet }
-import ./scheduler { Scheduler }
+import ./scheduler { Scheduler, leads_are_small }
 import ./wire { Wire }
 import /scenario { Allowance, Link, LinkName, Time, TrafficClass, max_time }
 
@@ -52,6 +54,8 @@ pub type Line {
   }
   claim pays_for(@scheduler.bucket, @journal.history, @classes)
   claim keeps_to_allowance(@journal.history, @classes, @allowance())
+  claim leads_cover(@scheduler, @journal.history, @classes)
+  claim shares_fairly(@journal.history, @classes)
   claim every method {
     @wire(:main).link == old @wire(:main).link and @wire(:standby).link == old @wire(:standby).link
   }
@@ -112,6 +116,7 @@ pub fn Line.offer(edit self, packet: Packet) -> Bool {
   proof stays_within_allowance(
     before.scheduler.bucket, @scheduler.bucket, @journal.history, @classes,
   )
+  proof stays_fair(before.scheduler, @scheduler, @journal.history, @classes)
   is_queued
 }
 
@@ -139,6 +144,7 @@ pub fn Line.send(edit self, link: LinkName, now: Time) -> Packet {
   proof stays_within_allowance(
     before.scheduler.bucket, @scheduler.bucket, @journal.history, @classes,
   )
+  proof stays_fair(before.scheduler, @scheduler, @journal.history, @classes)
   packet
 }
 
@@ -165,6 +171,7 @@ pub fn Line.land(edit self, link: LinkName, now: Time) -> Flight {
   if flight.is_lost { tally.dropped_by_outage += 1 } else { tally.delivered += 1 }
   @journal.note(now, flight.packet, if flight.is_lost { :dropped_by_outage } else { :delivered })
   proof stays_within_allowance(@scheduler.bucket, @scheduler.bucket, @journal.history, @classes)
+  proof stays_fair(@scheduler, @scheduler, @journal.history, @classes)
   flight
 }
 

@@ -178,13 +178,17 @@ pub spec fn Scheduler.has_counted(self, packet: Packet, before: Scheduler) -> Bo
 }
 
 // No class is ever more than a round and two packets ahead of another.
-pub proof fn leads_are_small(scheduler: Scheduler, classes: [TrafficClass], a: Size, b: Size) {
-  require scheduler.has_classes(classes) and a < classes.size and b < classes.size and a != b
+pub proof fn leads_are_small(scheduler: Scheduler, classes: [TrafficClass]) {
+  require scheduler.has_classes(classes)
 
-  spec first = classes[a].service.quantum()
-  spec second = classes[b].service.quantum()
-  claim if first > 0 and second > 0 {
-    0 < scheduler.lead(a, b) < first * second + max_packet_bytes * (first + second)
+  claim every a, ahead in classes {
+    every b, behind in classes {
+      if a != b
+          and ahead.service is :round_robin(first)
+          and behind.service is :round_robin(second) {
+        0 < scheduler.lead(a, b) < first * second + max_packet_bytes * (first + second)
+      }
+    }
   }
 }
 
