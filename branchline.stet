@@ -124,11 +124,13 @@ export fn Simulation.watch_until(edit self, end: Time, watch: fn(PacketEvent)) {
   proof is_up_to_date(@prober, @clock)
 }
 
-// Traffic has moved just when the scenario's runs of probes say so.
+// Traffic has moved just when the scenario's runs of probes say so, and no packet is left waiting
+// for a line that's free.
 pub spec fn Simulation.has_run_until(self, end: Time) -> Bool {
   @now() == end
     and @active_link() == @prober.plan.link_at(end)
     and @switches() == @prober.plan.switches_by(end)
+    and not @line.idles_before(end + 1us)
 }
 
 export fn Simulation.now(self) -> Duration { @clock }
@@ -144,6 +146,7 @@ export fn Simulation.class_report(self, index: Size) -> ClassReport? {
   // No packet goes missing.
   claim (result is none) == (index >= @scenario.classes.size)
   claim if result is some(report) { report.packets.add_up() }
+  claim if result is some(report) { report.packets.agree_with(@history(), index) }
 
   ClassReport { packets: try @line.counts(index), delays: @histograms[index].summary() }
 }
@@ -180,6 +183,10 @@ fn Simulation.step(edit self, end: Time) -> Bool {
   } else {
     identical(self, old self) and end < @prober.probe.known_at
   }
+
+  // Time never passes while a packet waits and the line is free.
+  claim if @clock > old @clock { not (old @line).idles_before(@clock) }
+  claim if not result and end >= @clock { not @line.idles_before(end + 1us) }
 
   landing = @line.next_landing()
   event_at = earliest(@prober.probe.known_at, @agenda.next_time())

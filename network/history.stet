@@ -1,6 +1,6 @@
 // The terms that the rules are claimed in. Each is worked out from the events that a watcher sees.
 
-import ./journal { PacketEvent }
+import ./journal { PacketEvent, Stage }
 import /scenario { Allowance, Flow, TrafficClass, max_packet_bytes }
 
 // Whether a copy of that part of the flow has been delivered by the deadline.
@@ -16,6 +16,10 @@ pub spec fn has_arrived(
       and event.packet.number == number
       and event.at <= deadline
   }
+}
+
+pub spec fn count_at(history: [PacketEvent], class: Int, stage: Stage) -> Int {
+  history.count(event => event.packet.traffic_class == class and event.stage == stage)
 }
 
 // How many of a class's packets are in its queue at the end of the history.

@@ -4,7 +4,8 @@ part proofs/line
 
 import ./bucket { Bucket, earns_its_rate }
 import ./history {
-  bytes_ahead, bytes_sent, keeps_to_allowance, others_wait, shares_fairly, stays_busy, waiting,
+  bytes_ahead, bytes_sent, count_at, keeps_to_allowance, others_wait, shares_fairly, stays_busy,
+  waiting,
 }
 import ./journal { Journal, PacketEvent }
 import ./packet { Packet }
@@ -51,6 +52,12 @@ pub type Line {
   claim @scheduler.has_classes(@classes)
   claim every class in 0..@classes.size {
     @scheduler.queued(class) == waiting(@journal.history, class)
+  }
+  claim every class, tally in @tallies {
+    tally.offered == count_at(@journal.history, class, :queued) + tally.dropped_by_queue
+      and tally.dropped_by_queue == count_at(@journal.history, class, :dropped_by_queue)
+      and tally.delivered == count_at(@journal.history, class, :delivered)
+      and tally.dropped_by_outage == count_at(@journal.history, class, :dropped_by_outage)
   }
   claim pays_for(@scheduler.bucket, @journal.history, @classes)
   claim keeps_to_allowance(@journal.history, @classes, @allowance())
@@ -189,7 +196,9 @@ pub spec fn Line.has_noted(self, before: Line, event: PacketEvent) -> Bool {
 // Returns none if there's no such class.
 pub fn Line.counts(self, class: Size) -> PacketCounts? {
   claim (result is none) == (class >= @tallies.size)
-  claim if result is some(counts) { counts.add_up() }
+  claim if result is some(counts) {
+    counts.add_up() and counts.agree_with(@journal.history, class)
+  }
 
   tally = try @tallies.get(class)
   PacketCounts {
@@ -204,6 +213,19 @@ pub fn Line.counts(self, class: Size) -> PacketCounts? {
 
 pub spec fn PacketCounts.add_up(self) -> Bool {
   @offered == @delivered + @dropped_by_queue + @dropped_by_outage + @queued + @in_flight
+}
+
+pub spec fn PacketCounts.agree_with(self, history: [PacketEvent], class: Int) -> Bool {
+  @offered == count_at(history, class, :queued) + @dropped_by_queue
+    and @dropped_by_queue == count_at(history, class, :dropped_by_queue)
+    and @delivered == count_at(history, class, :delivered)
+    and @dropped_by_outage == count_at(history, class, :dropped_by_outage)
+    and @queued == waiting(history, class)
+}
+
+// Whether the line could be sending a packet that waits, before `time`.
+pub spec fn Line.idles_before(self, time: Duration) -> Bool {
+  @busy_until < time and any class in 0..@classes.size { waiting(@journal.history, class) > 0 }
 }
 
 fn Route.in_flight(self, class: Int) -> Int {
