@@ -37,6 +37,9 @@ pub type Sender {
   pub readonly deadline: Duration? = none,
 }
   claim (@deadline is none) == @outstanding.is_empty()
+  claim every index, transmission in @outstanding.items() {
+    transmission.serial == @packets_sent - @outstanding.size + index
+  }
 
 pub fn Sender.new(total_bytes: TransferBytes) -> Sender { Sender { acked: Segments(total_bytes) } }
 
@@ -53,9 +56,14 @@ pub fn Sender.send(edit self, now: Duration) -> Transmission? {
 }
 
 pub fn Sender.acknowledge(edit self, ack: Ack, now: Duration) {
-  // Losing its oldest packet halves the window, unless it has slowed down since it sent that one.
-  claim if (old self).oldest_is_newly_lost(ack, @acked) {
+  // Losing any packet halves the window, unless it has slowed down since it sent that one.
+  claim if (old self).has_new_loss(ack, @acked) {
     @window.packets <= max(old @window.packets / 2, 2)
+  }
+
+  // It never slows down without a loss, and an acknowledgment adds at most a packet to the window.
+  claim if not (old self).has_new_loss(ack, @acked) {
+    0 <= @window.packets - old @window.packets <= 1
   }
 
   for segment in @acked.first_missing..ack.first_missing { @acked.add(segment) }
@@ -64,8 +72,11 @@ pub fn Sender.acknowledge(edit self, ack: Ack, now: Duration) {
 
   var has_new_loss = false
   while @outstanding.first() is some(oldest) and oldest.serial <= ack.of.serial {
-    invariant if (old self).oldest_is_newly_lost(ack, @acked) {
-      has_new_loss or identical(@outstanding, old @outstanding)
+    spec settled = old @outstanding.size - @outstanding.size
+
+    invariant settled >= 0 and @outstanding.items() == (old @outstanding).items()[settled..]
+    invariant has_new_loss == any each in (old @outstanding).items()[..settled] {
+      @recovery_serial <= each.serial <= ack.of.serial and not @acked.has(each.segment)
     }
 
     if not @acked.has(oldest.segment) {
@@ -87,10 +98,10 @@ pub fn Sender.acknowledge(edit self, ack: Ack, now: Duration) {
   @deadline = if @outstanding.is_empty() { none } else { now + @timeout.duration }
 }
 
-spec fn Sender.oldest_is_newly_lost(self, ack: Ack, acked: Segments) -> Bool {
-  @outstanding.first() is some(oldest)
-    and @recovery_serial <= oldest.serial < ack.of.serial
-    and not acked.has(oldest.segment)
+spec fn Sender.has_new_loss(self, ack: Ack, acked: Segments) -> Bool {
+  any each in @outstanding.items() {
+    @recovery_serial <= each.serial <= ack.of.serial and not acked.has(each.segment)
+  }
 }
 
 // Gives up on every outstanding packet, since nothing was acknowledged by the deadline.
