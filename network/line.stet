@@ -10,7 +10,7 @@ import ./history {
 import ./journal { Journal, PacketEvent }
 import ./packet { Packet }
 import ./scheduler { Scheduler, leads_are_small }
-import ./wire { Wire }
+import ./wire { Wire, is_down }
 import /scenario { Allowance, Link, LinkName, Time, TrafficClass, max_time }
 
 // Where a class's packets are. `offered` is the sum of the others.
@@ -138,6 +138,13 @@ pub fn Line.send(edit self, link: LinkName, now: Time) -> Packet {
   proved require @latest() <= now
 
   claim @has_noted(old self, PacketEvent { at: now, packet: result, stage: :sent(link) })
+
+  // The packet takes that link's delay, and is lost just if that link is down on the way.
+  claim (if link is :main { @main } else { @standby }).flights.last() is some(flight)
+    and flight.packet == result
+    and flight.link == link
+    and flight.ends_at == @busy_until + @wire(link).link.delay
+    and flight.is_lost == is_down(@wire(link).link.outages, now, flight.ends_at)
 
   spec before = self
   packet = @scheduler.dequeue(now) else panic("next_send found a packet")
