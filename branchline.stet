@@ -39,22 +39,23 @@ pub type Simulation {
   histograms: List<Histogram>,
   scenario: ProofOnly<Scenario>,
 }
+  // Its parts keep the settings of the scenario that it was given, and keep up with the clock.
   claim every method { @scenario == old @scenario }
   claim @line.wire(:main).link == @scenario.main and @line.wire(:standby).link == @scenario.standby
+  claim @line.classes == @scenario.classes and @line.allowance() == @scenario.priority_allowance
   claim @prober.plan.main == @scenario.main and @prober.plan.probing == @scenario.probing
-  claim @prober.has_reached(@clock)
+  claim @listeners.size == @scenario.calls.size and @connections.size == @scenario.transfers.size
+  claim @line.latest() <= @clock and @prober.has_reached(@clock)
   // Each packet has gone by the link that the runs of probes had chosen at that moment.
   claim every event in @history() {
     if event.stage is :sent(link) {
       0s <= event.at <= @clock and link == @prober.plan.link_at(event.at)
     }
   }
-  claim @line.classes == @scenario.classes and @line.allowance() == @scenario.priority_allowance
-  claim @line.latest() <= @clock
   // Priority traffic never exceeds its allowance while others wait.
   claim keeps_to_allowance(@history(), @scenario.classes, @scenario.priority_allowance)
+  // Busy classes share the rest in proportion to their quanta.
   claim shares_fairly(@history(), @scenario.classes)
-  claim @listeners.size == @scenario.calls.size and @connections.size == @scenario.transfers.size
   // A caller has heard just the packets that were delivered in time to be played.
   claim every index, listener in @listeners {
     listener.call == @scenario.calls[index] and every number: Size {
@@ -116,6 +117,8 @@ export fn Simulation.watch_until(edit self, end: Time, watch: fn(PacketEvent)) {
   claim if end >= old @clock { @has_run_until(end) }
 
   while @step(end) {
+    invariant @clock <= max(old @clock, end)  // Without this, the proof takes a long search.
+
     for event in @line.journal.unreported { watch(event) }
     @line.mark_reported()
   }
@@ -143,8 +146,9 @@ export fn Simulation.switches(self) -> List<Switch> { @prober.switches }
 
 // Returns the totals since time 0, or none if there's no such class.
 export fn Simulation.class_report(self, index: Size) -> ClassReport? {
-  // No packet goes missing.
   claim (result is none) == (index >= @scenario.classes.size)
+
+  // No packet goes missing.
   claim if result is some(report) { report.packets.add_up() }
   claim if result is some(report) { report.packets.agree_with(@history(), index) }
 

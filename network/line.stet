@@ -46,27 +46,14 @@ pub type Line {
   pub readonly journal: Journal = Journal(),
   pub readonly classes: ProofOnly<List<TrafficClass>>,
 }
+  // The scenario's settings never change.
   claim every method {
-    @classes == old @classes and @allowance() == (old self).allowance()
+    @classes == old @classes
+      and @allowance() == (old self).allowance()
+      and @wire(:main).link == old @wire(:main).link
+      and @wire(:standby).link == old @wire(:standby).link
   }
-  claim @scheduler.has_classes(@classes)
-  claim every class in 0..@classes.size {
-    @scheduler.queued(class) == waiting(@journal.history, class)
-  }
-  claim every class, tally in @tallies {
-    tally.offered == count_at(@journal.history, class, :queued) + tally.dropped_by_queue
-      and tally.dropped_by_queue == count_at(@journal.history, class, :dropped_by_queue)
-      and tally.delivered == count_at(@journal.history, class, :delivered)
-      and tally.dropped_by_outage == count_at(@journal.history, class, :dropped_by_outage)
-  }
-  claim pays_for(@scheduler.bucket, @journal.history, @classes)
-  claim keeps_to_allowance(@journal.history, @classes, @allowance())
-  claim leads_cover(@scheduler, @journal.history, @classes)
-  claim shares_fairly(@journal.history, @classes)
-  claim every method {
-    @wire(:main).link == old @wire(:main).link and @wire(:standby).link == old @wire(:standby).link
-  }
-  claim @tallies.size == @scheduler.class_count()
+  claim @scheduler.has_classes(@classes) and @tallies.size == @scheduler.class_count()
   // No packet goes missing.
   claim every class, tally in @tallies {
     tally.offered
@@ -77,6 +64,19 @@ pub type Line {
         + @main.in_flight(class)
         + @standby.in_flight(class)
   }
+  // The queues and the tallies agree with the history.
+  claim every class, tally in @tallies {
+    @scheduler.queued(class) == waiting(@journal.history, class)
+      and tally.offered == count_at(@journal.history, class, :queued) + tally.dropped_by_queue
+      and tally.dropped_by_queue == count_at(@journal.history, class, :dropped_by_queue)
+      and tally.delivered == count_at(@journal.history, class, :delivered)
+      and tally.dropped_by_outage == count_at(@journal.history, class, :dropped_by_outage)
+  }
+  // The rules on the allowance and on fair shares, each with the fact that keeps it true.
+  claim keeps_to_allowance(@journal.history, @classes, @allowance())
+  claim pays_for(@scheduler.bucket, @journal.history, @classes)
+  claim shares_fairly(@journal.history, @classes)
+  claim leads_cover(@scheduler, @journal.history, @classes)
 
 pub fn Line.new(main: Link, standby: Link, classes: [TrafficClass], allowance: Allowance) -> Line {
   claim result.classes == classes
@@ -158,6 +158,13 @@ pub fn Line.send(edit self, link: LinkName, now: Time) -> Packet {
   proof stays_within_allowance(
     before.scheduler.bucket, @scheduler.bucket, @journal.history, @classes,
   )
+
+  // This step makes the search much shorter.
+  prove every class in 0..@classes.size {
+    bytes_sent(@journal.history[before.journal.history.size..], class)
+      == if class == packet.traffic_class { packet.bytes } else { 0 }
+  }
+
   proof stays_fair(before.scheduler, @scheduler, @journal.history, @classes)
   packet
 }
