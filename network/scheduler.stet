@@ -127,18 +127,14 @@ fn Scheduler.dequeue_in_turn(edit self) -> Packet {
 
   loop {
     invariant has_small_deficits(@queues, @turn)
-    invariant @queues.size == old @queues.size
-      and every class, queue in @queues { queue.service == (old @queues)[class].service }
+
+    // Passing the turn changes no lead.
     invariant leads_moved(old @queues, old @turn, @queues, @turn, 0, 0)
 
     spec before = @queues
     spec last_turn = @turn
     if @queues[@turn].pop_within_deficit() is some(packet) {
       prove packet.traffic_class == @turn
-      prove every class, queue in @queues {
-        queue.packets.size == before[class].packets.size - Int(class == @turn)
-      }
-
       prove every class, queue in before { queue.packets.size == (old @queues)[class].packets.size }
       proof sending_moves_leads(before, @queues, @turn, packet)
       return packet

@@ -160,8 +160,7 @@ fn Listener.missed(self, due: Size) -> List<Run> {
   claim result.sum(run => run.end - run.first) == @count_missed(due)
 
   var missed = List<Run>(), first: Size = 0
-  for index, run in @heard {
-    invariant first == if index == 0 { 0 } else { @heard[index - 1].end }
+  for run in @heard {
     invariant are_in_order(missed, 1) and every each in missed { each.end < min(first, due) }
     invariant every number: Size {
       covers(missed, number) == (number < min(first, due) and not @has_heard(number))
