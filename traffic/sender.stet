@@ -40,6 +40,9 @@ pub type Sender {
   claim every index, transmission in @outstanding.items() {
     transmission.serial == @packets_sent - @outstanding.size + index
   }
+  // Only slowing down excuses a later loss, and only of the packets that had been sent by then.
+  claim every method except [acknowledge, time_out] { @recovery_serial == old @recovery_serial }
+  claim @recovery_serial <= @packets_sent
 
 pub fn Sender.new(total_bytes: TransferBytes) -> Sender { Sender { acked: Segments(total_bytes) } }
 
@@ -65,6 +68,9 @@ pub fn Sender.acknowledge(edit self, ack: Ack, now: Duration) {
   claim if not (old self).has_new_loss(ack, @acked) {
     0 <= @window.packets - old @window.packets <= 1
   }
+
+  claim @recovery_serial
+    == if (old self).has_new_loss(ack, @acked) { @packets_sent } else { old @recovery_serial }
 
   for segment in @acked.first_missing..ack.first_missing { @acked.add(segment) }
   @acked.add(ack.of.segment)
