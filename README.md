@@ -83,15 +83,32 @@ out/branchline.h describes every field. Classes, calls and transfers are named b
 A day with 1,000 calls, 100,000 teller requests and a 50 GB backup is 50 million packets, and takes about 8 s and 75 MB (hosts/c/busy_day.c).
 
 ## What's proved
-- **No packet goes missing.** In every class report, the packets offered equal those delivered, dropped, queued and in flight. The last two are counted from the real queues and links.
-- **Resent bytes count once.** A second copy of a packet changes nothing in a transfer's report. Its progress is the bytes before the first one that's missing, and it's reported as finished just when they have all arrived.
-- **Priority traffic keeps to its allowance.** In any stretch of time, what the scheduler picks from the priority classes while another class waits is at most the burst plus the rate for that time. The next priority packet does go first whenever there's credit for it. That credit builds up at the full rate is only tested.
-- **Traffic returns to the main link just when the required run of successful probes is complete,** and leaves it just when the run of failures is. Whether each probe succeeds is only tested.
-- **A sender sends only when its window has room.** A timeout shrinks that to one packet. Finding that its oldest packet was lost shrinks it to half or less, or to two packets, unless it has slowed down since it sent that packet.
+These hold of the simulation that C calls, for every scenario and however it's run, as long as its calls return. They're claimed of the *history*, which is all that has happened to each packet. It's proved that a watcher is told just that history, once and in order. The claims are in branchline.stet, and most of their terms are in network/history.stet, network/prober.stet and traffic/listener.stet.
+
+- **No packet goes missing.** In every class report, the packets offered equal those delivered, dropped, queued and in flight, and each count agrees with the history. The last two are counted from the real queues and links. The proof counts packets, so that each one keeps its identity and its place in the queue is only tested.
+- **Resent bytes count once.** A transfer's progress is the bytes before the first one that hasn't been delivered, and it's reported as finished just when they all have. A second copy of a packet changes nothing in its report. How long it took is only tested.
+- **Priority traffic keeps to its allowance.** In any stretch of time, the priority packets that begin to be sent while another class waits come to at most the burst plus the rate for that time.
+- **Traffic returns to the main link just when the required run of successful probes is complete,** and leaves it just when the run of failures is. That covers when each probe is sent, whether it succeeds, given the scenario's outages, and when the router knows. It's true of `active_link` and `switches` after each run, and of the link that each packet is sent on. Traffic never returns to a link that's down at that moment, or leaves one that has no outages and answers in time.
+- **Busy classes share the line in proportion to their quanta.** While two round robin classes both have packets queued, neither gets ahead of the other by as much as one round plus a 1,500-byte packet for each. No time passes while a packet waits and the line is free. How long a packet keeps the line busy is only tested.
+- **A call's gaps are exactly the speech that wasn't delivered in time to be played.** Neighboring gaps are joined, and `packets_due`, `packets_missed`, `silence` and `longest_gap` are exact. That the phone offers each packet on time is only tested.
+- **A scenario is refused only if it contradicts itself,** in one of the three ways that `Problem` lists, and then it always is.
+
+These are proved of one part alone:
+- **A sender sends only when its window has room.** A timeout shrinks that to one packet. Finding that any packet was lost shrinks it to half or less, or to two packets, unless it has slowed down since it sent that packet. No other acknowledgment shrinks it. That it's given the right acknowledgments and timeouts is only tested.
+- **The next priority packet goes first whenever there's credit for it,** and credit builds up at the allowance's full rate. That it starts with a whole burst is only tested.
+- **A packet that's sent is given its link's delay,** and is marked as lost just if an outage of that link touches its journey. That it then arrives on time is only tested.
+
+The proofs of `watch_until` use two watchers, one that does nothing and one that keeps each event. They can't see your C function, which must not use the simulation.
 
 ## What's only tested
-The event loop that joins those parts is only tested. That includes giving them the right packets and times, and sending on the link that was chosen. tests/rules.tests generates scenarios, and checks the first four rules again from the packets that a watcher sees.
+Besides what's named above, these are only tested: the reported delays, when a queue is full, the order of events within a microsecond, the timing and loss of acknowledgments, a sender's timeouts and what it resends, that transfers finish, and that running in steps changes nothing.
 
-Also only tested are the round robin's fair shares, the links' timing and outages, delays, transfer times, gaps, the rest of the sender's behavior, and that transfers finish. test/hosts.sh runs the C programs.
+The tests in tests/ generate small, crowded scenarios, and work out the right answers without the library's helpers:
+- rules.tests checks the packet counts, transfers, allowance, switches, link timing, whole call reports and delays against what a watcher sees.
+- senders.tests compares each packet that a transfer offers, and its time, with a plain sender's.
+- queues.tests compares each drop and each choice of a packet with those of plain queues.
 
-The range of each number is checked at run time as it comes in from C. Internal indexes and counts have run-time checks too, so the library isn't proved never to panic.
+test/hosts.sh runs the C programs.
+
+## What's checked at run time
+The range of each number is checked as it comes in from C. Each step checks that the clock doesn't go back, and the proofs above rely on that. Internal indexes and counts have run-time checks too, so the library isn't proved never to panic, nor that a run ends.
