@@ -126,6 +126,7 @@ fn Scheduler.dequeue_in_turn(edit self) -> Packet {
   claim @has_counted(result, old self)
 
   loop {
+    // The turn only passes when what is left is less than a packet.
     invariant has_small_deficits(@queues, @turn)
 
     // Passing the turn changes no lead.
