@@ -150,6 +150,16 @@ test "a packet that's delivered twice, because its reply was lost, counts once" 
   }
 }
 
+test "a reply in the very microsecond of the deadline is in time, and a later one isn't" {
+  // The packet takes 1ms to send, so its round trip is just the first timeout of 1s.
+  main = Link { ..office.main, delay: 499.5ms }
+  probing = Probing { ..office.probing, timeout: 1s }
+  extra_bytes = each(0, 1)
+  request = Transfer { traffic_class: teller, start: 0s, bytes: 960 + extra_bytes }
+  report = Scenario { ..office, main, probing, transfers: [request] }.run(1m).transfer(0)
+  expect report.timeouts == extra_bytes and report.packets_resent == extra_bytes
+}
+
 test "a backup keeps the line full, and backs off enough to lose few packets" {
   report = Scenario { ..office, transfers: [large_backup] }.run(30s).transfer(0)
   capacity = 30_000_000 * 1460 / 1500
