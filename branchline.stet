@@ -297,6 +297,10 @@ fn Simulation.set_alarm(edit self, index: Size) {
 }
 
 fn Simulation.check_deadline(edit self, index: Size) {
+  // A sender only gives up once it has heard every reply that comes by now.
+  proved require if @agenda.next_time() is some(next) { next > @clock }
+  proved require if @line.next_landing() is some(flight) { flight.ends_at > @clock }
+
   edit connection = @connections[index]
   if connection.alarm != @clock { return }  // An earlier alarm has replaced this one.
   connection.alarm = none

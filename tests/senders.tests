@@ -1,8 +1,8 @@
 // Compares each transfer in a whole simulation with a plain sender, which follows NOTES.md and the
 // RFCs and uses none of the library's helpers. It's given only the deliveries that a watcher saw.
 
-import ./sketches { Sketch, Watched, is_down, watch }
-import /scenario { LinkName, Time, Transfer }
+import ./sketches { Sketch, Watched, is_down, watch, watch_scenario }
+import /scenario { Link, LinkName, Scenario, Time, Transfer }
 
 data Offer { at: Duration, segment: Size }
 
@@ -38,6 +38,9 @@ fn PlainSender.fill_window(edit self, now: Duration) {
 }
 
 fn PlainSender.hear(edit self, reply: Reply) {
+  while @deadline is some(deadline) and deadline < reply.at { @time_out(deadline) }
+
+  expect reply.serial < @offers.size
   offer = @offers[reply.serial]
   @is_acked[offer.segment] = true
   for segment in 0..reply.held { @is_acked[segment] = true }
@@ -80,23 +83,6 @@ fn PlainSender.slow_down(edit self, window: Int) {
   (@window, @acks, @slowed_at) = (window, 0, @offers.size)
 }
 
-// Returns what the sender can be after its next reply. That's one state, unless the reply comes in
-// the very microsecond of the deadline, where NOTES.md allows either order.
-fn PlainSender.after(self, reply: Reply) -> List<PlainSender> {
-  var plain = copy self
-  while plain.deadline is some(deadline) and deadline < reply.at { plain.time_out(deadline) }
-
-  var states: List<PlainSender> = [plain]
-  if plain.deadline == reply.at {
-    plain.time_out(reply.at)
-    states.push(plain)
-  }
-
-  states.retain(state => reply.serial < state.offers.size)
-  for edit state in states { state.hear(reply) }
-  states
-}
-
 fn segment_count(transfer: Transfer) -> Size { transfer.bytes.ceil_div(1460) }
 
 // Returns the replies that get back to a transfer's sender, in the order that they do.
@@ -122,27 +108,42 @@ fn replies(run: Watched, index: Size) -> List<Reply> {
 // By then every generated transfer has finished.
 const end: Time = 5m
 
-test "a sender offers just the packets that a plain one would, and when it would" (sketch: Sketch) {
-  run = watch(sketch, end)
+fn expect_plain_senders(run: Watched) {
   for index, transfer in run.scenario.transfers {
     offers = run.events
       .filter(each => each.packet.flow == :transfer(index))
       .filter(each => each.stage is :queued | :dropped_by_queue)
       .map(each => Offer { at: each.at, segment: each.packet.number })
 
-    var first = PlainSender { is_acked: List.filled(segment_count(transfer), false) }
-    first.fill_window(transfer.start)
-    var senders: List<PlainSender> = [first]
-    for reply in replies(run, index) {
-      senders = senders.filter(plain => plain.offers == offers.first_items(plain.offers.size))
-      expect not senders.is_empty()
-      senders = senders.flat_map(plain => plain.after(reply))
-    }
+    var plain = PlainSender { is_acked: List.filled(segment_count(transfer), false) }
+    plain.fill_window(transfer.start)
+    for reply in replies(run, index) { plain.hear(reply) }
 
     report = run.simulation.transfer_report(index) else panic("no transfer")
-    expect report.packets_sent == offers.size
-    expect senders.any(plain => {
-      plain.offers == offers and plain.timeouts == report.timeouts and plain.deadline is none
-    })
+    expect plain.offers == offers and plain.deadline is none
+    expect report.packets_sent == offers.size and report.timeouts == plain.timeouts
   }
+}
+
+test "a sender offers just the packets that a plain one would, and when it would" (sketch: Sketch) {
+  expect_plain_senders(watch(sketch, end))
+}
+
+test "it does so where replies often come just at its deadline" (sketch: Sketch) {
+  // Every packet takes 100ms to send, and every delay and start is a multiple of 50ms.
+  var scenario = Scenario { ..sketch.scenario(), calls: [] }
+  for edit transfer in scenario.transfers { transfer.bytes = transfer.bytes.round_up(1460) }
+  scenario.main = Link {
+    ..scenario.main,
+    bits_per_second: 120_000,
+    delay: sketch.main.delay * 50ms,
+  }
+
+  scenario.standby = Link {
+    ..scenario.standby,
+    bits_per_second: 120_000,
+    delay: sketch.standby.delay * 50ms,
+  }
+
+  expect_plain_senders(watch_scenario(scenario, end))
 }

@@ -88,7 +88,10 @@ fn FlowSketch.transfer(self, index: Size) -> Transfer {
 pub data Watched { scenario: Scenario, simulation: Simulation, events: List<PacketEvent> }
 
 pub fn watch(sketch: Sketch, end: Time = busy_time) -> Watched {
-  scenario = sketch.scenario()
+  watch_scenario(sketch.scenario(), end)
+}
+
+pub fn watch_scenario(scenario: Scenario, end: Time) -> Watched {
   var simulation = Simulation(scenario), events = List<PacketEvent>()
   simulation.watch_until(end, event => events.push(event))
   Watched { scenario, simulation, events }
