@@ -21,8 +21,8 @@
 - Both links use the same queues and the same allowance. Queued packets go by the new link after a move, and those in flight finish on the old one.
 - The router learns of an outage only from its probes, and keeps sending into it until then. It never probes the standby link, and moves there even if that's down too.
 - A packet is lost if its link is down at any moment from the start of its sending to its arrival. Only outages and full queues lose packets.
-- Within one microsecond, packets arrive first, then probes, phones and senders act, and then the next packet is chosen. Every packet passes through its queue, so a burst that's larger than the queue loses packets even on an idle line.
+- Within one microsecond, packets arrive first, then probes, phones and senders act, then senders time out, and then the next packet is chosen. Every packet passes through its queue, so a burst that's larger than the queue loses packets even on an idle line.
 - A transfer has no handshake and no receiver's window. It starts with a window of ten packets, and every packet is acknowledged, by the link that it came on.
 - A sender takes a packet as lost as soon as a later one is acknowledged. So a move to a quicker link can make it slow down and resend packets that were only late.
-- A sender's timeout starts at 1 s, then stays at least 200 ms above its usual round trip, and doubles up to a minute while nothing is acknowledged. An acknowledgment that comes in the very microsecond of the deadline may be too late to prevent the timeout.
+- A sender's timeout starts at 1 s, then stays at least 200 ms above its usual round trip, and doubles up to a minute while nothing is acknowledged. An acknowledgment that comes in the very microsecond of the deadline is in time.
 - A call's playout delay is fixed, and includes the link's delay. Every missed packet is a gap, even one that a real phone might conceal.

@@ -25,12 +25,13 @@ type Event =
   // Each of these begins with a transfer's position.
   | transfer_starts(Size)
   | ack_arrives(Size, Ack)
-  | alarm_rings(Size)
 
 // A scenario that has been run up to some time. The same scenario always gives the same results.
 pub type Simulation {
   clock: Time = 0s,
   agenda: Agenda<Event>,
+  // When to look at each transfer's deadline, by the transfer's position.
+  alarms: Agenda<Size>,
   line: Line,
   prober: Prober,
   listeners: List<Listener>,
@@ -87,6 +88,7 @@ export fn Simulation.new(scenario: Scenario) -> Simulation fails Problem {
   line = Line(scenario.main, scenario.standby, scenario.classes, scenario.priority_allowance)
   var simulation = Simulation {
     agenda: Agenda.new(),
+    alarms: Agenda.new(),
     prober: Prober(scenario.probing, line.wire(:main)),
     line,
     listeners: scenario.calls.map(call => Listener(call)),
@@ -194,18 +196,22 @@ fn Simulation.step(edit self, end: Time) -> Bool {
 
   landing = @line.next_landing()
   event_at = earliest(@prober.probe.known_at, @agenda.next_time())
-  at = earliest(earliest(event_at, landing?.ends_at), @line.next_send(@clock))
+  planned_at = earliest(event_at, @alarms.next_time())
+  at = earliest(earliest(planned_at, landing?.ends_at), @line.next_send(@clock))
   if at > end { return false }
   if at < @clock { panic("nothing is planned for the past") }
   @clock = at
 
-  // Within one instant, sending comes last, so that it chooses among all that has been offered.
+  // Within one instant, alarms ring after every reply has come. Sending is last, so that it chooses
+  // among all that has been offered.
   if landing is some(flight) and flight.ends_at == at {
     @arrive(flight.link)
   } else if @prober.probe.known_at == at {
     @prober.end_probe(@line.wire(:main))
   } else if event_at == at {
     @handle(@agenda.pop() else panic("next_time found an event"))
+  } else if planned_at == at {
+    @check_deadline(@alarms.pop() else panic("next_time found an alarm"))
   } else {
     proof is_up_to_date(@prober, @clock)
     _ = @line.send(@active_link(), @clock)
@@ -219,7 +225,6 @@ fn Simulation.handle(edit self, event: Event) {
     :call_speaks(index, number) => @speak(index, number)
     :transfer_starts(index) => @fill_window(index)
     :ack_arrives(index, ack) => @acknowledge(index, ack)
-    :alarm_rings(index) => @check_deadline(index)
   }
 }
 
@@ -287,13 +292,13 @@ fn Simulation.acknowledge(edit self, index: Size, ack: Ack) {
 }
 
 // The deadline moves with every acknowledgment, nearly always later. So an alarm that's early is
-// left on the agenda, and set again when it rings.
+// left as it is, and set again when it rings.
 fn Simulation.set_alarm(edit self, index: Size) {
   edit connection = @connections[index]
   deadline = connection.sender.deadline else return
   if connection.alarm is some(alarm) and alarm <= deadline { return }
   connection.alarm = deadline
-  @agenda.add(deadline, :alarm_rings(index))
+  @alarms.add(deadline, index)
 }
 
 fn Simulation.check_deadline(edit self, index: Size) {
