@@ -56,6 +56,12 @@ test "a class that goes idle loses its deficit" {
   expect scheduler.next_classes(4) == [0, 0, 1, 0]
 }
 
+test "quanta that are far smaller than a packet don't slow the round robin down" {
+  var scheduler = Scheduler([sharing(3)] + List.filled(9999, sharing(1)), allowance)
+  for class in 0..2 { scheduler.fill(class, 1000, 1500) }
+  expect scheduler.next_classes(1000).count(class => class == 0) == 750
+}
+
 type SmallQuantum = Int where 1 <= it <= 4000
 data Backlog { quantum: SmallQuantum, bytes: PacketBytes }
 
