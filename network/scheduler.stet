@@ -2,6 +2,8 @@
 
 part proofs/scheduler
 
+import cost
+
 import ./bucket { Bucket }
 import ./packet { Packet, microbits_per_byte }
 import /scenario { Allowance, QueueLimit, Service, Time, TrafficClass, max_packet_bytes }
@@ -110,6 +112,9 @@ pub fn Scheduler.dequeue(edit self, now: Time) -> Packet? {
   }
 
   claim if result is some(packet) { @has_counted(packet, old self) }
+
+  // The work depends on how many classes there are, and not on their quanta or their packets.
+  claim cost.steps() <= 8 * (@queues.size + 1)
 
   others_wait = @others_wait()
   if @queues.find_where(queue => queue.is_urgent()) is some(class) {

@@ -1,7 +1,7 @@
 // Compares the queues in a whole simulation with plain ones, which use none of the library's
 // helpers. They're given only the packets that a watcher saw offered, and when each was chosen.
 
-import ./sketches { Sketch, watch }
+import ./sketches { Sketch, Watched, watch, watch_scenario }
 import /network/packet { Packet }
 import /scenario { Allowance, TrafficClass }
 
@@ -43,8 +43,7 @@ fn PlainQueues.choose(edit self, now: Duration) -> Packet {
   packet
 }
 
-test "the line drops and chooses just the packets that plain queues would" (sketch: Sketch) {
-  run = watch(sketch, 1m)
+fn expect_plain_queues(run: Watched) {
   var plain = PlainQueues {
     classes: run.scenario.classes,
     allowance: run.scenario.priority_allowance,
@@ -63,4 +62,17 @@ test "the line drops and chooses just the packets that plain queues would" (sket
 
     if event.stage is :sent(_) { expect plain.choose(event.at) == event.packet }
   }
+}
+
+test "the line drops and chooses just the packets that plain queues would" (sketch: Sketch) {
+  expect_plain_queues(watch(sketch, 1m))
+}
+
+test "it does so with quanta of a few bytes, where most rounds send nothing" (sketch: Sketch) {
+  var scenario = sketch.scenario()
+  for edit class in scenario.classes {
+    if class.service is :round_robin(quantum) { class.service = :round_robin(quantum / 100) }
+  }
+
+  expect_plain_queues(watch_scenario(scenario, 2s))
 }
