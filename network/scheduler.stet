@@ -25,7 +25,7 @@ pub type Scheduler {
   claim every class, queue in @queues {
     every packet in queue.packets.items() { packet.traffic_class == class }
   }
-  claim has_small_deficits(@queues, @turn)
+  claim has_small_deficits(@queues, @turn) and @turn < max(@queues.size, 1)
 
 pub fn Scheduler.new(classes: [TrafficClass], allowance: Allowance) -> Scheduler {
   claim result.class_count() == classes.size and result.bucket.allowance == allowance
@@ -126,11 +126,23 @@ pub fn Scheduler.dequeue(edit self, now: Time) -> Packet? {
 }
 
 fn Scheduler.dequeue_in_turn(edit self) -> Packet {
+  proved require @others_wait()
+
   claim @is_without(result, old self) and not @has_priority(result.traffic_class)
   claim identical(@bucket, old @bucket)
   claim @has_counted(result, old self)
+  claim cost.steps() <= 4 * (@queues.size + 1)
 
+  @skip_empty_rounds()
+
+  // This class can send on its next turn at the latest, so the loop goes round at most once.
+  spec ready = @queues.find_where(queue => queue.can_send_after(1)) else 0
   loop {
+    decreases turns_until(@queues, @turn, ready)
+    invariant 0 <= ready < @queues.size
+      and @turn < @queues.size
+      and @queues[ready].can_send_after(1)
+
     // The turn only passes when what is left is less than a packet.
     invariant has_small_deficits(@queues, @turn)
 
@@ -147,9 +159,51 @@ fn Scheduler.dequeue_in_turn(edit self) -> Packet {
     }
 
     @turn = if @turn + 1 < @queues.size { @turn + 1 } else { 0 }
-    @queues[@turn].begin_turn()
+    @queues[@turn].earn(1)
     proof a_turn_keeps_leads(before, @queues, last_turn, @turn)
   }
+}
+
+// With quanta that are smaller than a packet, many rounds can pass in which no class can send. This
+// gives each class what it would earn in them.
+fn Scheduler.skip_empty_rounds(edit self) {
+  proved require @others_wait()
+
+  claim any queue in @queues { queue.can_send_after(1) }
+  claim @turn == old @turn and identical(@bucket, old @bucket) and @has_same_classes(old self)
+  claim every class, queue in @queues { identical(queue.packets, (old @queues)[class].packets) }
+  claim leads_moved(old @queues, @turn, @queues, @turn, 0, 0)
+
+  rounds = @empty_rounds()
+  spec before = @queues
+  for class in 0..@queues.size {
+    invariant @queues.size == before.size and every index, queue in @queues {
+      queue.has_earned(before[index], if index < class { rounds } else { 0 })
+    }
+
+    @queues[class].earn(rounds)
+  }
+
+  proof rounds_keep_leads(before, @queues, @turn, rounds)
+}
+
+fn Scheduler.empty_rounds(self) -> Size {
+  proved require @others_wait()
+
+  claim result == 0 or every queue in @queues { not queue.can_send_after(result) }
+  claim any queue in @queues { queue.can_send_after(result + 1) }
+
+  var fewest: Size = max_packet_bytes
+  for class, queue in @queues {
+    invariant fewest == 0 or every each in @queues[..class] { not each.can_send_after(fewest) }
+    invariant if any each in @queues[..class] { each.is_sharing() } {
+      any each in @queues[..class] { each.can_send_after(fewest + 1) }
+    }
+
+    if queue.rounds_to_wait() is some(rounds) { fewest = min(fewest, rounds) }
+  }
+
+  fewest
 }
 
 pub spec fn Scheduler.has_classes(self, classes: [TrafficClass]) -> Bool {
@@ -198,8 +252,31 @@ spec fn Queue.is_sharing(self) -> Bool { @service is not :priority and not @pack
 
 fn Queue.is_urgent(self) -> Bool { @service is :priority and not @packets.is_empty() }
 
-fn Queue.begin_turn(edit self) {
-  if @service is :round_robin(quantum) and not @packets.is_empty() { @deficit += quantum }
+spec fn Queue.can_send_after(self, rounds: Int) -> Bool {
+  @is_sharing() and @packets[0].bytes <= @deficit + rounds * @service.quantum()
+}
+
+// Returns how many whole rounds will pass before the one in which it can send, or none if it isn't
+// waiting for a turn.
+fn Queue.rounds_to_wait(self) -> Size? {
+  claim (result is not none) == @is_sharing()
+  claim if result is some(rounds) {
+    @can_send_after(rounds + 1) and (rounds == 0 or not @can_send_after(rounds))
+  }
+
+  :round_robin(quantum) = @service else return none
+  shortfall = (try @packets.first()).bytes - @deficit
+  if shortfall <= quantum { 0 } else { (shortfall - 1) / quantum }
+}
+
+spec fn Queue.has_earned(self, before: Queue, rounds: Int) -> Bool {
+  @service == before.service
+    and identical(@packets, before.packets)
+    and @deficit == before.deficit + if @is_sharing() { rounds * @service.quantum() } else { 0 }
+}
+
+fn Queue.earn(edit self, rounds: Size) {
+  if @service is :round_robin(quantum) and not @packets.is_empty() { @deficit += quantum * rounds }
 }
 
 fn Queue.pop_within_deficit(edit self) -> Packet? {

@@ -67,3 +67,17 @@ proof fn a_turn_keeps_leads(before: [Queue], after: [Queue], last_turn: Int, tur
 
   claim leads_moved(before, last_turn, after, turn, 0, 0)
 }
+
+proof fn rounds_keep_leads(before: [Queue], after: [Queue], turn: Int, rounds: Int) {
+  require after.size == before.size
+  require every index, queue in after { queue.has_earned(before[index], rounds) }
+
+  claim leads_moved(before, turn, after, turn, 0, 0)
+}
+
+// How often the turn has to pass before class `ready` can send, if one more quantum is enough.
+spec fn turns_until(queues: [Queue], turn: Int, ready: Int) -> Int {
+  if turn < ready { return ready - turn }
+  if turn == ready and queues.get(ready) is some(queue) and queue.can_send_after(0) { return 0 }
+  ready + queues.size - turn
+}
