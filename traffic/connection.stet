@@ -47,6 +47,10 @@ pub fn Connection.receive(edit self, packet: Packet, now: Time) -> Ack {
     @received.has(segment) == (segment == packet.number or (old @received).has(segment))
   }
 
+  // The reply names that packet, and vouches for nothing that hasn't arrived.
+  claim result.of.serial == packet.serial and result.of.segment == packet.number
+  claim every segment in 0..result.first_missing { @has(segment) }
+
   // A second copy changes neither the progress nor the time that the transfer took.
   claim if old @received.has(packet.number) { identical(self, old self) }
 

@@ -43,12 +43,19 @@ pub type Sender {
   // Only slowing down excuses a later loss, and only of the packets that had been sent by then.
   claim every method except [acknowledge, time_out] { @recovery_serial == old @recovery_serial }
   claim @recovery_serial <= @packets_sent
+  // Only a reply or a timeout changes the window or makes room in it.
+  claim every method except [acknowledge, time_out] {
+    identical(@window, old @window)
+      and @packets_sent - @outstanding.size == old (@packets_sent - @outstanding.size)
+  }
+  claim every method except [acknowledge] { identical(@acked, old @acked) }
 
 pub fn Sender.new(total_bytes: TransferBytes) -> Sender { Sender { acked: Segments(total_bytes) } }
 
 // Returns the next packet to send, or none if the window is full or there's nothing to send.
 pub fn Sender.send(edit self, now: Duration) -> Transmission? {
   claim if result is not none { @outstanding.size <= @window.packets }
+  claim @packets_sent == old @packets_sent + Int(result is not none)
 
   if @outstanding.size >= @window.packets { return none }
   transmission = Transmission { serial: @packets_sent, segment: try @take_next_segment() }
@@ -59,6 +66,17 @@ pub fn Sender.send(edit self, now: Duration) -> Transmission? {
 }
 
 pub fn Sender.acknowledge(edit self, ack: Ack, now: Duration) {
+  // It takes as arrived just what the reply says has arrived, so that no loss is overlooked.
+  claim every segment: Size {
+    @acked.has(segment)
+      == ((old @acked).has(segment) or segment == ack.of.segment or segment < ack.first_missing)
+  }
+
+  // Later packets go on taking up room in the window, until the whole transfer has arrived.
+  claim if not @acked.is_complete() {
+    @outstanding.size == max(min(old @outstanding.size, @packets_sent - ack.of.serial - 1), 0)
+  }
+
   // Losing any packet halves the window, unless it has slowed down since it sent that one.
   claim if (old self).has_new_loss(ack, @acked) {
     @window.packets <= max(old @window.packets / 2, 2)
@@ -72,7 +90,7 @@ pub fn Sender.acknowledge(edit self, ack: Ack, now: Duration) {
   claim @recovery_serial
     == if (old self).has_new_loss(ack, @acked) { @packets_sent } else { old @recovery_serial }
 
-  for segment in @acked.first_missing..ack.first_missing { @acked.add(segment) }
+  @acked.add_all_before(ack.first_missing)
   @acked.add(ack.of.segment)
   @timeout.measure(now - ack.offered_at)
 
@@ -81,6 +99,7 @@ pub fn Sender.acknowledge(edit self, ack: Ack, now: Duration) {
     spec settled = old @outstanding.size - @outstanding.size
 
     invariant settled >= 0 and @outstanding.items() == (old @outstanding).items()[settled..]
+    invariant settled == 0 or @packets_sent - @outstanding.size <= ack.of.serial + 1
     invariant has_new_loss == any each in (old @outstanding).items()[..settled] {
       @recovery_serial <= each.serial <= ack.of.serial and not @acked.has(each.segment)
     }
@@ -93,6 +112,7 @@ pub fn Sender.acknowledge(edit self, ack: Ack, now: Duration) {
     @outstanding.pop_front()
   }
 
+  prove @outstanding.is_empty() or @packets_sent - @outstanding.size > ack.of.serial
   if has_new_loss {
     @window.halve()
     @recovery_serial = @packets_sent
