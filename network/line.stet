@@ -10,7 +10,7 @@ import ./history {
 import ./journal { Journal, PacketEvent }
 import ./packet { Packet }
 import ./scheduler { Scheduler, leads_are_small }
-import ./wire { Wire, is_down }
+import ./wire { Wire, is_down, is_sending_time }
 import /scenario { Allowance, Link, LinkName, Time, TrafficClass, max_time }
 
 // Where a class's packets are. `offered` is the sum of the others.
@@ -54,6 +54,7 @@ pub type Line {
       and @wire(:standby).link == old @wire(:standby).link
   }
   claim @scheduler.has_classes(@classes) and @tallies.size == @scheduler.class_count()
+  claim every method except [send] { @busy_until == old @busy_until }
   // No packet goes missing.
   claim every class, tally in @tallies {
     tally.offered
@@ -139,6 +140,10 @@ pub fn Line.send(edit self, link: LinkName, now: Time) -> Packet {
 
   claim @has_noted(old self, PacketEvent { at: now, packet: result, stage: :sent(link) })
 
+  // One packet is sent at a time, at the link's speed.
+  claim old @busy_until <= now
+    and is_sending_time(@wire(link).link, result.bytes, @busy_until - now)
+
   // The packet takes that link's delay, and is lost just if that link is down on the way.
   claim (if link is :main { @main } else { @standby }).flights.last() is some(flight)
     and flight.packet == result
@@ -180,6 +185,7 @@ pub fn Line.next_landing(self) -> Flight? {
 pub fn Line.land(edit self, link: LinkName, now: Time) -> Flight {
   proved require @latest() <= now
 
+  claim result == (if link is :main { old @main } else { old @standby }).flights.first()
   claim @has_noted(old self, PacketEvent {
     at: now,
     packet: result.packet,

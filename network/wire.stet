@@ -14,7 +14,8 @@ pub type Wire {
   owed: Size = 0,
   pub readonly link: ProofOnly<Link>,
 }
-  claim @delay == @link.delay
+  claim @delay == @link.delay and @bits_per_second == @link.bits_per_second
+  claim @owed < @bits_per_second
   claim is_merged(@downtimes, @link.outages)
 
 // Whether some outage covers a moment from `first` to `last`, including both.
@@ -90,7 +91,16 @@ pub fn Wire.stays_up(self, first: Duration, last: Duration) -> Bool {
 // Returns how long the link is busy with a packet. Fractions of a microsecond carry over to the
 // next one, so that rounding doesn't change a fast link's speed.
 pub fn Wire.transmit(edit self, bytes: PacketBytes) -> Duration {
+  claim is_sending_time(@link, bytes, result)
+
   microbits = @owed + bytes * microbits_per_byte
   @owed = microbits % @bits_per_second
   microbits / @bits_per_second * 1us
+}
+
+// Whether that's how long the link's speed needs for those bytes, to within a microsecond.
+pub spec fn is_sending_time(link: Link, bytes: Int, time: Duration) -> Bool {
+  (time.micros() - 1) * link.bits_per_second
+    < bytes * 8 * 1s.micros()
+    < (time.micros() + 1) * link.bits_per_second
 }

@@ -1,7 +1,7 @@
 // Tries the rules in NOTES.md on whole simulations. Each test works its answer out from the
 // scenario and from what a watcher saw, and uses none of the library's helpers.
 
-import ./sketches { Digit, Sketch, busy_time, is_down, watch }
+import ./sketches { Digit, Sketch, busy_time, is_down, watch, watch_scenario }
 import /branchline { Simulation }
 import /network/journal { PacketEvent, Stage }
 import /network/prober { Switch }
@@ -131,6 +131,30 @@ test "the line sends as fast as its link can, and loses just what an outage catc
         expect due_at <= event.at <= due_at + 1us
         expect (event.stage is :dropped_by_outage) == is_down(link, sent_at, event.at)
       }
+    }
+  }
+}
+
+test "a busy line keeps its speed, even where a packet takes less than a microsecond" (
+  sketch: Sketch,
+) {
+  var scenario = Scenario { ..sketch.scenario(), calls: [] }
+  speed = scenario.main.bits_per_second * each(1, 1000, 100_000)
+  scenario.main = Link { bits_per_second: speed, delay: 5ms }
+
+  // The packets that have been sent since the queues were last empty.
+  var queued = 0, busy_since: Duration? = none, bytes = 0
+  for event in watch_scenario(scenario, busy_time).events {
+    if event.stage is :queued { queued += 1 }
+    if event.stage is not :sent(_) { continue }
+    first_at = busy_since else event.at
+    expect (event.at - first_at - 8s * bytes / speed).abs() <= 1us
+
+    queued -= 1
+    (busy_since, bytes) = if queued > 0 {
+      (first_at, bytes + event.packet.bytes)
+    } else {
+      (none, 0)
     }
   }
 }
