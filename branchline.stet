@@ -80,6 +80,7 @@ pub spec fn Simulation.reported(self) -> [PacketEvent] { @line.journal.reported 
 // Starts at time 0, on the main link. It keeps nothing that the scenario points to.
 export fn Simulation.new(scenario: Scenario) -> Simulation fails Problem {
   claim succeeds == scenario.is_valid()
+  claim if fails problem { scenario.has_problem(problem) }
   claim if succeeds { result.history().is_empty() and result.reported().is_empty() }
   claim if succeeds { result.scenario == scenario and result.now() == 0s }
 

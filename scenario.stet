@@ -158,8 +158,32 @@ spec fn Scenario.can_carry(self, traffic_class: Size, bytes: Int) -> Bool {
     and (class.service is not :priority or bytes <= @priority_allowance.burst_bytes)
 }
 
+// Whether that's really wrong with the scenario, and with the very flow that it names.
+pub spec fn Scenario.has_problem(self, problem: Problem) -> Bool {
+  match problem {
+    :probe_timeout_too_long => @probing.timeout > @probing.interval
+    :unknown_class(flow) => @needs_of(flow) is some((class, _)) and class >= @classes.size
+    :packet_over_burst(flow) => {
+      @needs_of(flow) is some((class, bytes))
+        and class < @classes.size
+        and not @can_carry(class, bytes)
+    }
+  }
+}
+
+// A flow's class, and the size of its largest packet.
+spec fn Scenario.needs_of(self, flow: Flow) -> (Size, Int)? {
+  match flow {
+    :call(index) => @calls.get(index).map(call => (call.traffic_class, Int(call.packet_bytes)))
+    :transfer(index) => {
+      @transfers.get(index).map(each => (each.traffic_class, min(each.bytes + 40, 1500)))
+    }
+  }
+}
+
 pub fn Scenario.validate(self) {
   claim succeeds == @is_valid()
+  claim if fails problem { @has_problem(problem) }
 
   if @probing.timeout > @probing.interval { fail Problem.probe_timeout_too_long }
   for index, call in @calls {
