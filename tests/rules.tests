@@ -185,6 +185,18 @@ test "a phone offers each of its packets once, and on time" (sketch: Sketch) {
   }
 }
 
+test "a transfer's packets are in its class, and as large as the part that they carry" (
+  sketch: Sketch,
+) {
+  run = watch(sketch)
+  for event in run.events {
+    :transfer(index) = event.packet.flow else continue
+    transfer = run.scenario.transfers[index]
+    expect event.packet.traffic_class == transfer.traffic_class
+    expect event.packet.bytes == min(transfer.bytes - event.packet.number * 1460, 1460) + 40
+  }
+}
+
 test "a call is silent just where a packet wasn't delivered in time" (sketch: Sketch, stop: Digit) {
   end: Time = each((stop + 1) * 330ms, busy_time + 2s)
   run = watch(sketch, end)
