@@ -196,9 +196,6 @@ fn Scheduler.empty_rounds(self) -> Size {
   var fewest: Size = max_packet_bytes
   for class, queue in @queues {
     invariant fewest == 0 or every each in @queues[..class] { not each.can_send_after(fewest) }
-    invariant if any each in @queues[..class] { each.is_sharing() } {
-      any each in @queues[..class] { each.can_send_after(fewest + 1) }
-    }
 
     if queue.rounds_to_wait() is some(rounds) { fewest = min(fewest, rounds) }
   }

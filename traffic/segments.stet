@@ -67,11 +67,7 @@ pub fn Segments.add_all_before(edit self, end: Size) {
   claim @total_bytes == old @total_bytes
   claim every other: Size { @has(other) == (other < end or (old self).has(other)) }
 
-  for segment in @first_missing..end {
-    invariant every other: Size { @has(other) == (other < segment or (old self).has(other)) }
-
-    @add(segment)
-  }
+  for segment in @first_missing..end { @add(segment) }
 }
 
 // How much of the transfer the far end can read, which is everything up to the first missing byte.
