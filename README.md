@@ -14,7 +14,7 @@ out/fallback 1000 4
 out/fallback 1000 6
 ```
 
-The arguments are the standby link's speed in kbit/s, and the number of calls. Four calls each lose about 1.2 s while the router notices the outage, and are clear after that. Six are more than the demo's priority allowance, so they break up on either link.
+The arguments are the standby link's speed in kbit/s, and the number of calls. Four calls each lose about 1.2 s while the router notices the outage, and are clear after that. Six are more than the demo's priority allowance, so some of them break up even on the main link, and all do on the standby. Which calls suffer most depends on their exact timing (see NOTES.md).
 
 ## Use it
 This program is compiled in the same way. Times are in microseconds.
@@ -80,22 +80,24 @@ out/branchline.h describes every field. Classes, calls and transfers are named b
 | `switches` | Each move between the links. Free it with `branchline_drop_SwitchList` |
 | `now`, `active_link` | The time, and the link that's in use |
 
-A day with 1,000 calls, 100,000 teller requests and a 50 GB backup is 50 million packets, and takes about 8 s and 75 MB (hosts/c/busy_day.c).
+A day with 1,000 calls, 100,000 teller requests and a 50 GB backup is 50 million packets, and takes about 9 s and 75 MB (hosts/c/busy_day.c). No time can be more than `max_time`, which is 876,600 hours. Probes go on after the traffic has ended, and each is simulated, so run until the end of your study and not until that limit.
 
 ## What's proved
-These hold of the simulation that C calls, for every scenario and however it's run, as long as its calls return. They're claimed of the *history*, which is all that has happened to each packet. It's proved that a watcher is told just that history, once and in order. The claims are in branchline.stet, and most of their terms are in network/history.stet, network/prober.stet and traffic/listener.stet.
+These hold of the simulation that C calls, for every scenario and however it's run, as long as its calls return. They're claimed of the *history*, which is all that has happened to each packet. It's proved that a watcher is told just that history, once and in order. The claims take each packet's word for its class and its size, and that those are its call's or its transfer's is only tested. The claims are in branchline.stet, and most of their terms are in network/history.stet, network/prober.stet and traffic/listener.stet.
 
 - **No packet goes missing.** In every class report, the packets offered equal those delivered, dropped, queued and in flight, and each count agrees with the history. The last two are counted from the real queues and links. The proof counts packets, so that each one keeps its identity and its place in the queue is only tested.
-- **Resent bytes count once.** A transfer's progress is the bytes before the first one that hasn't been delivered, and it's reported as finished just when they all have. A second copy of a packet changes nothing in its report. How long it took is only tested.
+- **Resent bytes count once.** A transfer's progress is the bytes before the first one that hasn't been delivered, and it's reported as finished just when they all have. A second copy of a packet changes nothing at the far end. How long it took is only tested.
 - **Priority traffic keeps to its allowance.** In any stretch of time, the priority packets that begin to be sent while another class waits come to at most the burst plus the rate for that time.
-- **Traffic returns to the main link just when the required run of successful probes is complete,** and leaves it just when the run of failures is. That covers when each probe is sent, whether it succeeds, given the scenario's outages, and when the router knows. It's true of `active_link` and `switches` after each run, and of the link that each packet is sent on. Traffic never returns to a link that's down at that moment, or leaves one that has no outages and answers in time.
-- **Busy classes share the line in proportion to their quanta.** While two round robin classes both have packets queued, neither gets ahead of the other by as much as one round plus a 1,500-byte packet for each. No time passes while a packet waits and the line is free. How long a packet keeps the line busy is only tested.
+- **Traffic returns to the main link just when the required run of successful probes is complete,** and leaves it just when the run of failures is. That covers when each probe is sent, whether it succeeds, given the scenario's outages, and when the router knows. It's true of `active_link` and `switches` after each run, and of the link that each packet is sent on. Traffic never returns to a link that's down at that moment, and never leaves a main link that has no outages and answers in time.
+- **Busy classes share the line in proportion to their quanta.** While two round robin classes both have packets queued, neither gets ahead of the other by as much as one round plus a 1,500-byte packet for each. No time passes while a packet waits and the line is free. Each packet has the line to itself for as long as its link's speed needs, to within a microsecond. That those fractions don't add up is only tested.
 - **A call's gaps are exactly the speech that wasn't delivered in time to be played.** Neighboring gaps are joined, and `packets_due`, `packets_missed`, `silence` and `longest_gap` are exact. That the phone offers each packet on time is only tested.
-- **A scenario is refused only if it contradicts itself,** in one of the three ways that `Problem` lists, and then it always is.
+- **A scenario is refused only if it contradicts itself,** in one of the three ways that `Problem` lists, and then it always is. The problem that's reported is a real one, of the call or transfer that it names.
 
 These are proved of one part alone:
-- **A sender sends only when its window has room.** A timeout shrinks that to one packet. Finding that any packet was lost shrinks it to half or less, or to two packets, unless it has slowed down since it sent that packet. No other acknowledgment shrinks it. That it's given the right acknowledgments and timeouts is only tested.
+- **A sender sends only when its window has room.** A timeout shrinks that to one packet. Finding that any packet was lost shrinks it to half or less, or to two packets, unless it has slowed down since it sent that packet. No other acknowledgment shrinks it, and only an acknowledgment makes it grow. It takes as arrived just what the acknowledgments say, and the far end vouches for nothing that it lacks. That it's given the right acknowledgments and timeouts is only tested.
+- **A sender's deadline is looked at only when the next reply and the next arrival are both later.** That the agenda and the links give their earliest first is only tested.
 - **The next priority packet goes first whenever there's credit for it,** and credit builds up at the allowance's full rate. That it starts with a whole burst is only tested.
+- **Choosing a packet takes work in proportion to the number of classes,** however small their quanta are.
 - **A packet that's sent is given its link's delay,** and is marked as lost just if an outage of that link touches its journey. That it then arrives on time is only tested.
 
 The proofs of `watch_until` use two watchers, one that does nothing and one that keeps each event. They can't see your C function, which must not use the simulation.
@@ -104,7 +106,7 @@ The proofs of `watch_until` use two watchers, one that does nothing and one that
 Besides what's named above, these are only tested: the reported delays, when a queue is full, the order of events within a microsecond, the timing and loss of acknowledgments, a sender's timeouts and what it resends, that transfers finish, and that running in steps changes nothing.
 
 The tests in tests/ generate small, crowded scenarios, and work out the right answers without the library's helpers:
-- rules.tests checks the packet counts, transfers, allowance, switches, link timing, whole call reports and delays against what a watcher sees.
+- rules.tests checks the packet counts, transfers, allowance, switches, link timing, each packet's class and size, whole call reports and delays against what a watcher sees.
 - senders.tests compares each packet that a transfer offers, and its time, with a plain sender's.
 - queues.tests compares each drop and each choice of a packet with those of plain queues.
 
