@@ -97,7 +97,7 @@ These are proved of one part alone:
 - **A sender sends only when its window has room.** A timeout shrinks that to one packet. Finding that any packet was lost shrinks it to half or less, or to two packets, unless it has slowed down since it sent that packet. No other acknowledgment shrinks it, and only an acknowledgment makes it grow. It takes as arrived just what the acknowledgments say, and the far end vouches for nothing that it lacks. That it's given the right acknowledgments and timeouts is only tested.
 - **A sender's deadline is looked at only when the next reply and the next arrival are both later.** That the agenda and the links give their earliest first is only tested.
 - **The next priority packet goes first whenever there's credit for it,** and credit builds up at the allowance's full rate. That it starts with a whole burst is only tested.
-- **Choosing a packet takes work in proportion to the number of classes,** however small their quanta are.
+- **To choose a packet, the turn goes round the classes at most once,** however small their quanta are.
 - **A packet that's sent is given its link's delay,** and is marked as lost just if an outage of that link touches its journey. That it then arrives on time is only tested.
 
 The proofs of `watch_until` use two watchers, one that does nothing and one that keeps each event. They can't see your C function, which must not use the simulation.

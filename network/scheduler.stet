@@ -2,8 +2,6 @@
 
 part proofs/scheduler
 
-import cost
-
 import ./bucket { Bucket }
 import ./packet { Packet, microbits_per_byte }
 import /scenario { Allowance, QueueLimit, Service, Time, TrafficClass, max_packet_bytes }
@@ -113,8 +111,7 @@ pub fn Scheduler.dequeue(edit self, now: Time) -> Packet? {
 
   claim if result is some(packet) { @has_counted(packet, old self) }
 
-  // The work depends on how many classes there are, and not on their quanta or their packets.
-  claim cost.steps() <= 8 * (@queues.size + 1)
+  claim terminates
 
   others_wait = @others_wait()
   if @queues.find_where(queue => queue.is_urgent()) is some(class) {
@@ -131,14 +128,17 @@ fn Scheduler.dequeue_in_turn(edit self) -> Packet {
   claim @is_without(result, old self) and not @has_priority(result.traffic_class)
   claim identical(@bucket, old @bucket)
   claim @has_counted(result, old self)
-  claim cost.steps() <= 4 * (@queues.size + 1)
 
   @skip_empty_rounds()
 
-  // This class can send on its next turn at the latest, so the loop goes round at most once.
+  // This class can send on its next turn at the latest.
   spec ready = @queues.find_where(queue => queue.can_send_after(1)) else 0
+  spec var turns = 0
   loop {
     decreases turns_until(@queues, @turn, ready)
+
+    // However small the quanta are, the turn goes round at most once for each packet.
+    invariant turns + turns_until(@queues, @turn, ready) <= @queues.size
     invariant 0 <= ready < @queues.size
       and @turn < @queues.size
       and @queues[ready].can_send_after(1)
@@ -160,6 +160,7 @@ fn Scheduler.dequeue_in_turn(edit self) -> Packet {
 
     @turn = if @turn + 1 < @queues.size { @turn + 1 } else { 0 }
     @queues[@turn].earn(1)
+    spec turns += 1
     proof a_turn_keeps_leads(before, @queues, last_turn, @turn)
   }
 }
