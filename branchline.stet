@@ -7,9 +7,10 @@ import ./network/journal { PacketEvent }
 import ./network/line { Line, PacketCounts }
 import ./network/packet { Packet }
 import ./network/prober { Prober, Switch, is_up_to_date }
-import ./scenario { LinkName, Problem, Scenario, Time, max_time }
+import ./scenario { LinkName, Problem, Scenario, Seed, Time, max_time }
 import ./traffic/connection { Connection, TransferReport }
 import ./traffic/listener { CallReport, Listener }
+import ./traffic/phone
 import ./traffic/segments
 import ./traffic/sender { Ack }
 
@@ -34,6 +35,7 @@ pub type Simulation {
   alarms: Agenda<Size>,
   line: Line,
   prober: Prober,
+  seed: Seed,
   listeners: List<Listener>,
   connections: List<Connection>,
   // One for each class.
@@ -45,6 +47,7 @@ pub type Simulation {
   claim @line.wire(:main).link == @scenario.main and @line.wire(:standby).link == @scenario.standby
   claim @line.classes == @scenario.classes and @line.allowance() == @scenario.priority_allowance
   claim @prober.plan.main == @scenario.main and @prober.plan.probing == @scenario.probing
+  claim @seed == @scenario.seed
   claim @listeners.size == @scenario.calls.size and @connections.size == @scenario.transfers.size
   claim @line.latest() <= @clock and @prober.has_reached(@clock)
   // Each packet has gone by the link that the runs of probes had chosen at that moment.
@@ -92,6 +95,7 @@ export fn Simulation.new(scenario: Scenario) -> Simulation fails Problem {
     alarms: Agenda.new(),
     prober: Prober(scenario.probing, line.wire(:main)),
     line,
+    seed: scenario.seed,
     listeners: scenario.calls.map(call => Listener(call)),
     connections: scenario.transfers.map(transfer => Connection(transfer)),
     histograms: List.filled(scenario.classes.size, Histogram()),
@@ -251,7 +255,7 @@ fn Simulation.arrive(edit self, link: LinkName) {
 fn Simulation.plan_speech(edit self, index: Size, number: Size) {
   call = @listeners[index].call
   if number < call.packet_count() {
-    @agenda.add(call.spoken_at(number), :call_speaks(index, number))
+    @agenda.add(phone.offer_time(call, @seed, index, number), :call_speaks(index, number))
   }
 }
 

@@ -12,6 +12,7 @@ pub type QueueLimit = Size where it >= 1
 pub type Quantum = Size where it >= 1
 pub type ProbeCount = Size where it >= 1
 pub type TransferBytes = Size where it >= 1
+pub type Seed = u64
 
 // A century, which is far enough below a Duration's limit that sums of times are exact.
 pub const max_time = 876_600h
@@ -78,8 +79,12 @@ pub data Call {
   // Including headers. G.711 sends 200 bytes every 20 ms, and G.729 sends 60.
   packet_bytes: PacketBytes,
   packet_interval: Interval,
-  // Each packet is played this long after the phone sent it. One that arrives later isn't heard.
+  // Each packet is played this long after a phone without jitter would offer it. One that arrives
+  // later isn't heard.
   playout_delay: Time,
+  // Each packet is offered late by a time that's drawn evenly from 0 to this, including both. It
+  // has to be less than the packet interval.
+  jitter: Time = 0s,
 }
 
 pub fn Call.packet_count(self) -> Size {
@@ -117,6 +122,8 @@ pub data Scenario {
   priority_allowance: Allowance,
   calls: List<Call> = [],
   transfers: List<Transfer> = [],
+  // It decides how late each packet is, in the calls that have jitter.
+  seed: Seed = 0,
 }
 
 // A call or a transfer, by its position in the scenario.
@@ -128,6 +135,8 @@ pub type Problem =
   | unknown_class(Flow)
   // This priority traffic could never be sent while others wait, and would block its queue.
   | packet_over_burst(Flow)
+  // This call's jitter isn't less than its packet interval.
+  | jitter_too_long(Flow)
 
 // Says what's wrong, in words for the person who wrote the scenario.
 export fn Problem.message(self) -> Text {
@@ -135,6 +144,7 @@ export fn Problem.message(self) -> Text {
     :probe_timeout_too_long => "the probes' timeout is longer than their interval"
     :unknown_class(flow) => "{flow.label()} has a class that isn't in the scenario"
     :packet_over_burst(flow) => "{flow.label()} has packets larger than the priority burst"
+    :jitter_too_long(flow) => "{flow.label()} has a jitter that isn't less than its packet interval"
   }
 }
 
@@ -148,6 +158,7 @@ fn Flow.label(self) -> Text {
 pub spec fn Scenario.is_valid(self) -> Bool {
   @probing.timeout <= @probing.interval
     and every call in @calls { @can_carry(call.traffic_class, call.packet_bytes) }
+    and every call in @calls { call.jitter < call.packet_interval }
     and every transfer in @transfers {
       @can_carry(transfer.traffic_class, min(transfer.bytes + 40, 1500))
     }
@@ -167,6 +178,11 @@ pub spec fn Scenario.has_problem(self, problem: Problem) -> Bool {
       @needs_of(flow) is some((class, bytes))
         and class < @classes.size
         and not @can_carry(class, bytes)
+    }
+    :jitter_too_long(flow) => {
+      flow is :call(index)
+        and @calls.get(index) is some(call)
+        and call.jitter >= call.packet_interval
     }
   }
 }
@@ -188,6 +204,7 @@ pub fn Scenario.validate(self) {
   if @probing.timeout > @probing.interval { fail Problem.probe_timeout_too_long }
   for index, call in @calls {
     @validate_flow(:call(index), call.traffic_class, call.packet_bytes)
+    if call.jitter >= call.packet_interval { fail Problem.jitter_too_long(:call(index)) }
   }
 
   for index, transfer in @transfers {

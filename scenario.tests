@@ -5,4 +5,6 @@ test "each problem has a message" {
     == "call 2 has a class that isn't in the scenario"
   expect Problem.packet_over_burst(:transfer(0)).message()
     == "transfer 0 has packets larger than the priority burst"
+  expect Problem.jitter_too_long(:call(1)).message()
+    == "call 1 has a jitter that isn't less than its packet interval"
 }

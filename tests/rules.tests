@@ -159,7 +159,7 @@ test "a busy line keeps its speed, even where a packet takes less than a microse
   }
 }
 
-// When the phone sends each of a call's packets.
+// When a phone without jitter would offer each of the call's packets.
 fn speech_times(call: Call) -> List<Duration> {
   var times = List<Duration>(), at: Duration = call.start
   while at < call.start + call.duration {
@@ -170,19 +170,47 @@ fn speech_times(call: Call) -> List<Duration> {
   times
 }
 
-test "a phone offers each of its packets once, and on time" (sketch: Sketch) {
+test "a phone offers each of its packets once, and late by at most its jitter" (sketch: Sketch) {
   run = watch(sketch)
   for index, call in run.scenario.calls {
     offers = run.events.filter(event => {
       event.packet.flow == :call(index) and event.stage is :queued | :dropped_by_queue
     })
 
-    expect offers.map(event => event.at) == speech_times(call)
+    times = speech_times(call)
+    expect offers.size == times.size
     for number, event in offers {
+      expect times[number] <= event.at <= times[number] + call.jitter
       expect event.packet.number == number and event.packet.bytes == call.packet_bytes
       expect event.packet.traffic_class == call.traffic_class
     }
   }
+}
+
+// How late each of a call's packets was offered.
+fn lateness(scenario: Scenario, index: Size) -> List<Duration> {
+  times = speech_times(scenario.calls[index])
+  watch_scenario(scenario, 3 * busy_time).events
+    .filter(event => event.packet.flow == :call(index))
+    .filter(event => event.stage is :queued | :dropped_by_queue)
+    .map(event => event.at - times[event.packet.number])
+}
+
+test "lateness depends only on the seed, the call's position, the packet's number and the jitter" (
+  sketch: Sketch,
+  other: Sketch,
+) {
+  (scenario, index) = (sketch.scenario(), each(0..2))
+  call = scenario.calls[index]
+  var changed = Scenario { ..other.scenario(), seed: scenario.seed }
+  changed.calls[index] = Call {
+    ..changed.calls[index],
+    duration: call.duration * 2,
+    packet_interval: call.packet_interval * 2,
+    jitter: call.jitter,
+  }
+
+  expect lateness(changed, index) == lateness(scenario, index)
 }
 
 test "a transfer's packets are in its class, and as large as the part that they carry" (

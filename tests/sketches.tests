@@ -3,7 +3,7 @@
 import /branchline { Simulation }
 import /network/journal { PacketEvent }
 import /scenario {
-  Allowance, Call, Interval, Link, Outage, Probing, Scenario, Time, TrafficClass, Transfer,
+  Allowance, Call, Interval, Link, Outage, Probing, Scenario, Seed, Time, TrafficClass, Transfer,
 }
 
 pub type Digit = Int where 0 <= it <= 9
@@ -11,7 +11,14 @@ pub type Digit = Int where 0 <= it <= 9
 pub data LinkSketch { speed: Digit, delay: Digit, outages: [(Digit, Digit); 3] }
 pub data ClassSketch { has_priority: Bool, quantum: Digit, limit: Digit }
 pub data FlowSketch { class: Digit, start: Digit, size: Digit }
-pub data CallSketch { flow: FlowSketch, length: Digit, interval: Digit, playout: Digit }
+
+pub data CallSketch {
+  flow: FlowSketch,
+  length: Digit,
+  interval: Digit,
+  playout: Digit,
+  jitter: Digit,
+}
 
 pub data Sketch {
   main: LinkSketch,
@@ -21,6 +28,7 @@ pub data Sketch {
   classes: [ClassSketch; 3],
   calls: [CallSketch; 2],
   transfers: [FlowSketch; 3],
+  seed: Seed,
 }
 
 // Every outage is over by then, and every phone has stopped sending.
@@ -46,6 +54,7 @@ pub fn Sketch.scenario(self) -> Scenario {
     },
     calls: List.filled_by(2, index => @calls[index].call(index)),
     transfers: List.filled_by(3, index => @transfers[index].transfer(index)),
+    seed: @seed,
   }
 }
 
@@ -67,13 +76,18 @@ const playouts: [Time; 10] = [100ms, 60ms, 150ms, 20ms, 40ms, 77_777us, 300ms, 1
 // Generated digits are often equal, so the index spreads the flows over the classes, and makes the
 // calls differ.
 fn CallSketch.call(self, index: Size) -> Call {
+  interval = intervals[(@interval + index) % 10]
+
+  // Many have no jitter, or almost none, so that times still coincide.
+  jitters: [Time; 10] = [0s, 0s, 0s, 0s, 0s, 1us, 1ms, 5ms, interval / 2, interval - 1us]
   Call {
     traffic_class: (@flow.class + index) % 3,
     start: @flow.start * 100ms,
     duration: call_lengths[@length],
     packet_bytes: 60 + @flow.size * 40,
-    packet_interval: intervals[(@interval + index) % 10],
+    packet_interval: interval,
     playout_delay: playouts[(@playout + index) % 10],
+    jitter: jitters[@jitter],
   }
 }
 

@@ -121,6 +121,45 @@ static void test_an_unknown_class_is_refused(void) {
   branchline_drop_Text(&message);
 }
 
+static void test_a_jitter_of_a_whole_interval_is_refused(void) {
+  branchline_Call calls[] = {minute_call, minute_call};
+  calls[1].jitter = 20 * MS;
+  branchline_Scenario scenario = office;
+  scenario.calls = (branchline_CallList){.data = calls, .size = 2};
+
+  branchline_SimulationOrProblem made = branchline_Simulation_new(&scenario);
+  assert(made.kind == branchline_SimulationOrProblem_failed);
+  assert(made.failed.kind == branchline_Problem_jitter_too_long);
+  assert(made.failed.jitter_too_long.kind == branchline_Flow_call);
+  assert(made.failed.jitter_too_long.call == 1);
+}
+
+static void add_lateness(void *context, const branchline_PacketEvent *event) {
+  if (event->stage.kind == branchline_Stage_queued) {
+    *(int64_t *)context += event->at - event->packet.number * 20 * MS;
+  }
+}
+
+static int64_t total_lateness(branchline_Duration jitter, uint64_t seed) {
+  branchline_Call call = minute_call;
+  call.jitter = jitter;
+  branchline_Scenario scenario = office;
+  scenario.calls = (branchline_CallList){.data = &call, .size = 1};
+  scenario.seed = seed;
+  branchline_Simulation simulation = start(&scenario);
+
+  int64_t total = 0;
+  branchline_Simulation_watch_until(&simulation, 120 * SECONDS, add_lateness, &total);
+  branchline_drop_Simulation(&simulation);
+  return total;
+}
+
+static void test_the_seed_decides_how_late_a_phone_is(void) {
+  assert(total_lateness(0, 0) == 0);
+  assert(total_lateness(5 * MS, 0) == total_lateness(5 * MS, 0));
+  assert(total_lateness(5 * MS, 0) != total_lateness(5 * MS, UINT64_MAX));
+}
+
 static void test_a_number_out_of_range_stops_the_call(void) {
   branchline_Scenario scenario = office;
   scenario.standby.bits_per_second = 0;
@@ -134,6 +173,8 @@ int main(void) {
   test_a_transfer_has_a_duration_once_it_has_arrived();
   test_a_watcher_sees_every_packet();
   test_an_unknown_class_is_refused();
+  test_a_jitter_of_a_whole_interval_is_refused();
+  test_the_seed_decides_how_late_a_phone_is();
   test_a_number_out_of_range_stops_the_call();
   puts("The C tests passed.");
 }

@@ -1,0 +1,44 @@
+// The branch that the owner's worked examples start from.
+
+import /branchline { Simulation }
+import /scenario { Allowance, Call, Link, LinkSpeed, Probing, Scenario, Time, TrafficClass }
+
+pub const study_time: Time = 100s
+
+// It takes 80,000 bits a second.
+pub const usual_call = Call {
+  traffic_class: 0,
+  start: 0s,
+  duration: 1m,
+  packet_bytes: 200,
+  packet_interval: 20ms,
+  playout_delay: 150ms,
+}
+
+pub fn branch_with(main_speed: LinkSpeed, call_count: Size, jitter: Time = 0s) -> Scenario {
+  Scenario {
+    main: Link { bits_per_second: main_speed, delay: 10ms },
+    standby: Link { bits_per_second: 1_000_000, delay: 10ms },
+    probing: Probing { interval: 1s, timeout: 500ms, failures_to_leave: 2, successes_to_return: 3 },
+    classes: [
+      TrafficClass { service: :priority, queue_limit: 16 },
+      TrafficClass { service: :round_robin(1500), queue_limit: 64 },
+    ],
+    priority_allowance: Allowance { bits_per_second: 2_000_000, burst_bytes: 8000 },
+    calls: List.filled(call_count, Call { ..usual_call, jitter }),
+  }
+}
+
+pub fn run(scenario: Scenario, end: Time = study_time) -> Simulation {
+  var simulation = Simulation(scenario)
+  simulation.run_until(end)
+  simulation
+}
+
+// How many packets each call has missed.
+pub fn missed(scenario: Scenario, end: Time = study_time) -> List<Int> {
+  simulation = run(scenario, end)
+  List.filled_by(scenario.calls.size, index => {
+    simulation.call_report(index)?.packets_missed else panic("no call")
+  })
+}

@@ -1,0 +1,86 @@
+// Worked examples of phones that don't keep perfect time.
+
+import ./branch { branch_with, missed, run, study_time }
+import ./sketches { watch_scenario }
+import /branchline { Simulation }
+import /network/journal { PacketEvent }
+import /scenario { Scenario, Seed, Transfer }
+import /traffic/listener { Gap }
+
+test "without jitter, one of six calls takes all the loss, whatever the seed" (seed: Seed) {
+  expect missed(Scenario { ..branch_with(400_000, 6), seed }) == [0, 0, 0, 0, 0, 2989]
+}
+
+test "with jitter, six calls share the loss on a line that has room for five" {
+  scenario = Scenario { ..branch_with(400_000, 6, 19_999us), seed: u64(each(0..5)) }
+  for count in missed(scenario) { expect 350 <= count <= 650 }
+}
+
+test "twenty calls that start together overflow their queue only if they have no jitter" {
+  expect missed(branch_with(20_000_000, 20)) == List.filled(16, 0) + List.filled(4, 3000)
+  expect missed(branch_with(20_000_000, 20, 5ms)) == List.filled(20, 0)
+}
+
+// Each of its packets arrives 10.2ms after it's offered.
+const one_call = branch_with(8_000_000, 1, 5ms)
+
+fn first_calls_offers(events: [PacketEvent]) -> List<Duration> {
+  events
+    .filter(event => event.packet.flow == :call(0) and event.stage is :queued | :dropped_by_queue)
+    .map(event => event.at)
+}
+
+fn offers(scenario: Scenario) -> List<Duration> {
+  first_calls_offers(watch_scenario(scenario, study_time).events)
+}
+
+test "lateness doesn't add up" {
+  times = offers(one_call)
+  expect times.size == 3000
+  for number, at in times { expect number * 20ms <= at <= number * 20ms + 5ms }
+}
+
+test "jitter uses up playout delay" {
+  var scenario = copy one_call
+  scenario.calls[0].playout_delay = 15_200us
+  expect missed(scenario) == [0]
+
+  scenario.calls[0].playout_delay = 12_700us
+  expect 1350 <= missed(scenario)[0] <= 1650
+
+  scenario.calls[0].playout_delay = 10_199us
+  expect run(scenario).call_report(0) is some(report)
+    and report.gaps == [Gap { start: 10_199us, duration: 1m }]
+}
+
+test "a class's delays leave jitter out" {
+  delays = run(one_call).class_report(0)?.delays
+  expect delays?.min == 10.2ms and delays?.max == 10.2ms
+}
+
+test "a slow link or other traffic doesn't change when a phone offers its packets" {
+  expect offers(branch_with(64_000, 1, 5ms)) == offers(one_call)
+
+  transfer = Transfer { traffic_class: 1, start: 0s, bytes: 1_000_000 }
+  expect offers(Scenario { ..branch_with(8_000_000, 2, 5ms), transfers: [transfer] })
+    == offers(one_call)
+}
+
+test "running in steps doesn't change those times, and another seed does" {
+  var simulation = Simulation(one_call), events = List<PacketEvent>()
+  while simulation.now() < study_time {
+    simulation.watch_until(simulation.now() + 7ms, event => events.push(event))
+  }
+
+  expect first_calls_offers(events) == offers(one_call)
+  expect offers(Scenario { ..one_call, seed: 1 }) != offers(one_call)
+}
+
+test "a jitter has to be less than its call's packet interval" {
+  var scenario = branch_with(8_000_000, 2)
+  scenario.calls[1].jitter = 20ms
+  expect Simulation(scenario) fails :jitter_too_long(:call(1))
+
+  scenario.calls[1].jitter = 19_999us
+  expect missed(scenario) == [0, 0]
+}
