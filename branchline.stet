@@ -45,7 +45,8 @@ pub type Simulation {
   // Its parts keep the settings of the scenario that it was given, and keep up with the clock.
   claim every method { @scenario == old @scenario }
   claim @line.wire(:main).link == @scenario.main and @line.wire(:standby).link == @scenario.standby
-  claim @line.classes == @scenario.classes and @line.allowance() == @scenario.priority_allowance
+  claim @line.classes == @scenario.classes
+  claim @line.allowances() == (@scenario.priority_allowance, @scenario.standby_allowance)
   claim @prober.plan.main == @scenario.main and @prober.plan.probing == @scenario.probing
   claim @seed == @scenario.seed
   claim @listeners.size == @scenario.calls.size and @connections.size == @scenario.transfers.size
@@ -56,8 +57,14 @@ pub type Simulation {
       0s <= event.at <= @clock and link == @prober.plan.link_at(event.at)
     }
   }
-  // Priority traffic never exceeds its allowance while others wait.
-  claim keeps_to_allowance(@history(), @scenario.classes, @scenario.priority_allowance)
+  // While others wait, the priority traffic on a link never exceeds that link's allowance.
+  claim every link: LinkName {
+    keeps_to_allowance(@history(), @scenario.classes, :only(link), @scenario.allowance_on(link))
+  }
+  // Links that share an allowance keep to it together.
+  claim if @scenario.standby_allowance is none {
+    keeps_to_allowance(@history(), @scenario.classes, :both, @scenario.priority_allowance)
+  }
   // Busy classes share the rest in proportion to their quanta.
   claim shares_fairly(@history(), @scenario.classes)
   // A caller has heard just the packets that were delivered in time to be played.
@@ -89,7 +96,10 @@ export fn Simulation.new(scenario: Scenario) -> Simulation fails Problem {
 
   scenario.validate()
 
-  line = Line(scenario.main, scenario.standby, scenario.classes, scenario.priority_allowance)
+  line = Line(
+    scenario.main, scenario.standby, scenario.classes, scenario.priority_allowance,
+    scenario.standby_allowance,
+  )
   var simulation = Simulation {
     agenda: Agenda.new(),
     alarms: Agenda.new(),

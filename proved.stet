@@ -6,7 +6,7 @@ import ./network/bucket { capacity }
 import ./network/journal { PacketEvent }
 import ./network/packet { Packet, microbits_per_byte }
 import ./network/scheduler { Scheduler }
-import ./scenario { Time }
+import ./scenario { LinkName, Time }
 
 // A watcher is told the whole history that the rules are claimed of, once and in order.
 pub fn watcher_sees_the_history(edit simulation: Simulation, end: Time) -> ProofOnly<Bool> {
@@ -23,33 +23,36 @@ pub fn watcher_sees_the_history(edit simulation: Simulation, end: Time) -> Proof
   )
 }
 
-pub type Step = enqueue(Packet) | dequeue | wait_until(Time)
+pub type Step = enqueue(Packet) | dequeue(LinkName) | wait_until(Time)
 
-// Starting from any state, and whatever arrives, the priority traffic that's sent while others wait
-// is at most the burst, plus the rate for the time that has passed.
+// Starting from any state, and whatever arrives, the priority traffic that's sent on a link while
+// others wait is at most its burst, plus its rate for the time that has passed. If the links share
+// an allowance, that counts the traffic on both.
 pub fn keeps_to_allowance(
   edit scheduler: Scheduler,
+  link: LinkName,
   start: Time,
   steps: [Step],
 ) -> ProofOnly<Bool> {
-  require scheduler.bucket.spent_at <= start
+  require scheduler.buckets.on(link).spent_at <= start
 
   claim result
 
-  spec allowance = scheduler.bucket.allowance
+  spec allowance = scheduler.buckets.on(link).allowance
+  spec is_shared = scheduler.buckets.are_shared()
   spec var bytes = 0
   var now = start
   for step in steps {
-    invariant bytes * microbits_per_byte + scheduler.bucket.credit_at(now)
+    invariant bytes * microbits_per_byte + scheduler.buckets.on(link).credit_at(now)
       <= capacity(allowance) + allowance.bits_per_second * (now.micros() - start.micros())
 
     match step {
       :enqueue(packet) => _ = scheduler.enqueue(packet)
       :wait_until(time) => now = max(now, time)
-      :dequeue => {
-        spec others_wait = scheduler.others_wait()
-        packet = scheduler.dequeue(now) else continue
-        spec bytes += if others_wait and scheduler.has_priority(packet.traffic_class) {
+      :dequeue(sent_on) => {
+        spec is_counted = scheduler.others_wait() and (sent_on == link or is_shared)
+        packet = scheduler.dequeue(sent_on, now) else continue
+        spec bytes += if is_counted and scheduler.has_priority(packet.traffic_class) {
           packet.bytes
         } else {
           0

@@ -119,11 +119,18 @@ pub data Scenario {
   standby: Link,
   probing: Probing,
   classes: List<TrafficClass>,
+  // The main link's. Unless the standby link has its own, both share this one and its credit.
   priority_allowance: Allowance,
   calls: List<Call> = [],
   transfers: List<Transfer> = [],
   // It decides how late each packet is, in the calls that have jitter.
   seed: Seed = 0,
+  // With this, each link has its own credit, which builds up whether or not the link is in use.
+  standby_allowance: Allowance? = none,
+}
+
+pub spec fn Scenario.allowance_on(self, link: LinkName) -> Allowance {
+  if link is :main { @priority_allowance } else { @standby_allowance else @priority_allowance }
 }
 
 // A call or a transfer, by its position in the scenario.
@@ -166,7 +173,9 @@ pub spec fn Scenario.is_valid(self) -> Bool {
 
 spec fn Scenario.can_carry(self, traffic_class: Size, bytes: Int) -> Bool {
   @classes.get(traffic_class) is some(class)
-    and (class.service is not :priority or bytes <= @priority_allowance.burst_bytes)
+    and if class.service is :priority {
+      bytes <= @allowance_on(:main).burst_bytes and bytes <= @allowance_on(:standby).burst_bytes
+    }
 }
 
 // Whether that's really wrong with the scenario, and with the very flow that it names.
@@ -218,7 +227,7 @@ pub fn Scenario.validate(self) {
 
 fn Scenario.validate_flow(self, flow: Flow, traffic_class: Size, largest: PacketBytes) {
   class = @classes.get(traffic_class) else fail Problem.unknown_class(flow)
-  if class.service is :priority and largest > @priority_allowance.burst_bytes {
-    fail Problem.packet_over_burst(flow)
-  }
+  is_over_burst = largest > @priority_allowance.burst_bytes
+    or (@standby_allowance is some(standby) and largest > standby.burst_bytes)
+  if class.service is :priority and is_over_burst { fail Problem.packet_over_burst(flow) }
 }

@@ -1,7 +1,7 @@
-// The token bucket that holds priority traffic to its allowance.
+// The token buckets that hold priority traffic to its allowances.
 
 import ./packet { microbits_per_byte }
-import /scenario { Allowance, PacketBytes, Time }
+import /scenario { Allowance, LinkName, PacketBytes, Time }
 
 // Its credit and its capacity are in millionths of a bit.
 pub type Bucket { pub readonly allowance: Allowance, credit: i128, pub readonly spent_at: Time }
@@ -33,4 +33,49 @@ pub proof fn earns_its_rate(bucket: Bucket, earlier: Time, later: Time) {
   spec earned = bucket.allowance.bits_per_second * (later.micros() - earlier.micros())
   claim bucket.credit_at(later)
     == min(bucket.credit_at(earlier) + earned, bucket.allowance.burst_bytes * 8 * 1s.micros())
+}
+
+// A standby link that has no bucket of its own shares the main link's.
+pub type Buckets { main: Bucket, standby: Bucket? }
+
+pub fn Buckets.full(main: Allowance, standby: Allowance?) -> Buckets {
+  claim result.are_shared() == (standby is none)
+  claim result.on(:main).allowance == main and result.on(:standby).allowance == (standby else main)
+
+  // Each link starts with its whole burst.
+  claim every link: LinkName {
+    result.on(link).credit_at(0s) == result.on(link).allowance.burst_bytes * 8 * 1s.micros()
+  }
+
+  Buckets { main: Bucket.full(main), standby: standby.map(allowance => Bucket.full(allowance)) }
+}
+
+pub fn Buckets.on(self, link: LinkName) -> edit Bucket {
+  if link is :standby and edit @standby is some(own) { own } else { @main }
+}
+
+// The main link's, and the standby link's if it has its own.
+pub spec fn Buckets.allowances(self) -> (Allowance, Allowance?) {
+  (@main.allowance, @standby?.allowance)
+}
+
+pub spec fn Buckets.are_shared(self) -> Bool { @standby is none }
+
+// Whether that link's bucket has paid for the bytes, and any other is as it was.
+pub spec fn Buckets.has_spent(
+  self,
+  before: Buckets,
+  link: LinkName,
+  bytes: Int,
+  now: Time,
+) -> Bool {
+  @are_shared() == before.are_shared() and every each: LinkName {
+    if each == link or @are_shared() {
+      @on(each).allowance == before.on(each).allowance
+        and @on(each).spent_at == now
+        and @on(each).credit_at(now) == before.on(each).credit_at(now) - bytes * microbits_per_byte
+    } else {
+      identical(@on(each), before.on(each))
+    }
+  }
 }

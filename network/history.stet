@@ -1,7 +1,8 @@
 // The terms that the rules are claimed in. Each is worked out from the events that a watcher sees.
 
 import ./journal { PacketEvent, Stage }
-import /scenario { Allowance, Flow, TrafficClass, max_packet_bytes }
+import ./packet { Packet }
+import /scenario { Allowance, Flow, LinkName, TrafficClass, max_packet_bytes }
 
 // Whether a copy of that part of the flow has been delivered by the deadline.
 pub spec fn has_arrived(
@@ -34,28 +35,38 @@ pub spec fn others_wait(history: [PacketEvent], classes: [TrafficClass]) -> Bool
   }
 }
 
-// The bytes of priority traffic that were sent while others waited.
-pub spec fn bytes_ahead(history: [PacketEvent], classes: [TrafficClass]) -> Int {
+// Whether a packet that's sent next is priority traffic that others wait for.
+pub spec fn goes_ahead(packet: Packet, history: [PacketEvent], classes: [TrafficClass]) -> Bool {
+  classes.get(packet.traffic_class) is some(class)
+    and class.service is :priority
+    and others_wait(history, classes)
+}
+
+// The links whose traffic is counted toward an allowance.
+pub type Links = only(LinkName) | both
+
+// The bytes of priority traffic that were sent on those links while others waited.
+pub spec fn bytes_ahead(history: [PacketEvent], classes: [TrafficClass], links: Links) -> Int {
   last = history.last() else return 0
   before = history[..history.size - 1]
-  is_ahead = last.stage is :sent(_)
-    and classes.get(last.packet.traffic_class) is some(class)
-    and class.service is :priority
-    and others_wait(before, classes)
-  bytes_ahead(before, classes) + if is_ahead { last.packet.bytes } else { 0 }
+  is_ahead = last.stage is :sent(link)
+    and (links is :both or links == :only(link))
+    and goes_ahead(last.packet, before, classes)
+  bytes_ahead(before, classes, links) + if is_ahead { last.packet.bytes } else { 0 }
 }
 
 // From any event to any later one, those bytes are at most the burst plus the rate for that time.
 pub spec fn keeps_to_allowance(
   history: [PacketEvent],
   classes: [TrafficClass],
+  links: Links,
   allowance: Allowance,
 ) -> Bool {
   every last in 0..history.size {
     every first in 0..=last {
       (
-        bytes_ahead(history[..last + 1], classes) - bytes_ahead(history[..first], classes)
-          - allowance.burst_bytes
+        bytes_ahead(history[..last + 1], classes, links)
+          - bytes_ahead(history[..first], classes, links) - allowance.burst_bytes
       ) * 8 * 1s.micros()
         <= allowance.bits_per_second * (history[last].at.micros() - history[first].at.micros())
     }

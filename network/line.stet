@@ -2,10 +2,10 @@
 
 part proofs/line
 
-import ./bucket { Bucket, earns_its_rate }
+import ./bucket { Bucket, Buckets, earns_its_rate }
 import ./history {
-  bytes_ahead, bytes_sent, count_at, keeps_to_allowance, others_wait, shares_fairly, stays_busy,
-  waiting,
+  Links, bytes_ahead, bytes_sent, count_at, goes_ahead, keeps_to_allowance, others_wait,
+  shares_fairly, stays_busy, waiting,
 }
 import ./journal { Journal, PacketEvent }
 import ./packet { Packet }
@@ -49,7 +49,7 @@ pub type Line {
   // The scenario's settings never change.
   claim every method {
     @classes == old @classes
-      and @allowance() == (old self).allowance()
+      and @allowances() == (old self).allowances()
       and @wire(:main).link == old @wire(:main).link
       and @wire(:standby).link == old @wire(:standby).link
   }
@@ -73,19 +73,24 @@ pub type Line {
       and tally.delivered == count_at(@journal.history, class, :delivered)
       and tally.dropped_by_outage == count_at(@journal.history, class, :dropped_by_outage)
   }
-  // The rules on the allowance and on fair shares, each with the fact that keeps it true.
-  claim keeps_to_allowance(@journal.history, @classes, @allowance())
-  claim pays_for(@scheduler.bucket, @journal.history, @classes)
+  // The rules on the allowances and on fair shares, each with the fact that keeps it true.
+  claim all_pay(@scheduler.buckets, @journal.history, @classes)
   claim shares_fairly(@journal.history, @classes)
   claim leads_cover(@scheduler, @journal.history, @classes)
 
-pub fn Line.new(main: Link, standby: Link, classes: [TrafficClass], allowance: Allowance) -> Line {
+pub fn Line.new(
+  main: Link,
+  standby: Link,
+  classes: [TrafficClass],
+  allowance: Allowance,
+  standby_allowance: Allowance?,
+) -> Line {
   claim result.classes == classes
-    and result.allowance() == allowance
+    and result.allowances() == (allowance, standby_allowance)
     and result.journal.history.is_empty()
 
   Line {
-    scheduler: Scheduler(classes, allowance),
+    scheduler: Scheduler(classes, allowance, standby_allowance),
     main: Route { wire: Wire(main) },
     standby: Route { wire: Wire(standby) },
     tallies: List.filled(classes.size, Tally {}),
@@ -93,7 +98,7 @@ pub fn Line.new(main: Link, standby: Link, classes: [TrafficClass], allowance: A
   }
 }
 
-pub spec fn Line.allowance(self) -> Allowance { @scheduler.bucket.allowance }
+pub spec fn Line.allowances(self) -> (Allowance, Allowance?) { @scheduler.buckets.allowances() }
 
 pub spec fn Line.latest(self) -> Duration { latest(@journal.history) }
 
@@ -121,8 +126,8 @@ pub fn Line.offer(edit self, packet: Packet) -> Bool {
   tally.offered += 1
   if not is_queued { tally.dropped_by_queue += 1 }
   @journal.note(packet.offered_at, packet, if is_queued { :queued } else { :dropped_by_queue })
-  proof stays_within_allowance(
-    before.scheduler.bucket, @scheduler.bucket, @journal.history, @classes,
+  proof stays_within_allowances(
+    before.scheduler.buckets, @scheduler.buckets, @journal.history, @classes,
   )
   proof stays_fair(before.scheduler, @scheduler, @journal.history, @classes)
   is_queued
@@ -152,7 +157,7 @@ pub fn Line.send(edit self, link: LinkName, now: Time) -> Packet {
     and flight.is_lost == is_down(@wire(link).link.outages, now, flight.ends_at)
 
   spec before = self
-  packet = @scheduler.dequeue(now) else panic("next_send found a packet")
+  packet = @scheduler.dequeue(link, now) else panic("next_send found a packet")
   edit route = if link is :main { @main } else { @standby }
   @busy_until = now + route.wire.transmit(packet.bytes)
   ends_at = @busy_until + route.wire.delay
@@ -160,8 +165,8 @@ pub fn Line.send(edit self, link: LinkName, now: Time) -> Packet {
   route.flights.push_back(Flight { packet, link, ends_at, is_lost })
   @journal.note(now, packet, :sent(link))
   prove before.scheduler.others_wait() == others_wait(before.journal.history, @classes)
-  proof stays_within_allowance(
-    before.scheduler.bucket, @scheduler.bucket, @journal.history, @classes,
+  proof stays_within_allowances(
+    before.scheduler.buckets, @scheduler.buckets, @journal.history, @classes,
   )
 
   // This step makes the search much shorter.
@@ -197,7 +202,7 @@ pub fn Line.land(edit self, link: LinkName, now: Time) -> Flight {
   edit tally = @tallies[flight.packet.traffic_class]
   if flight.is_lost { tally.dropped_by_outage += 1 } else { tally.delivered += 1 }
   @journal.note(now, flight.packet, if flight.is_lost { :dropped_by_outage } else { :delivered })
-  proof stays_within_allowance(@scheduler.bucket, @scheduler.bucket, @journal.history, @classes)
+  proof stays_within_allowances(@scheduler.buckets, @scheduler.buckets, @journal.history, @classes)
   proof stays_fair(@scheduler, @scheduler, @journal.history, @classes)
   flight
 }

@@ -7,6 +7,7 @@ fn line_with(outages: List<Outage>) -> Line {
     Link { bits_per_second: 800_000, delay: 50ms },
     [TrafficClass { service: :round_robin(1500), queue_limit: 3 }],
     Allowance { bits_per_second: 0, burst_bytes: 0 },
+    none,
   )
 }
 

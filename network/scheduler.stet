@@ -2,9 +2,9 @@
 
 part proofs/scheduler
 
-import ./bucket { Bucket }
+import ./bucket { Buckets }
 import ./packet { Packet, microbits_per_byte }
-import /scenario { Allowance, QueueLimit, Service, Time, TrafficClass, max_packet_bytes }
+import /scenario { Allowance, LinkName, QueueLimit, Service, Time, TrafficClass, max_packet_bytes }
 
 type Queue {
   service: Service,
@@ -18,15 +18,20 @@ pub type Scheduler {
   queues: List<Queue>,
   // The class that the round robin visited last.
   turn: Size,
-  pub readonly bucket: Bucket,
+  pub readonly buckets: Buckets,
 }
   claim every class, queue in @queues {
     every packet in queue.packets.items() { packet.traffic_class == class }
   }
   claim has_small_deficits(@queues, @turn) and @turn < max(@queues.size, 1)
 
-pub fn Scheduler.new(classes: [TrafficClass], allowance: Allowance) -> Scheduler {
-  claim result.class_count() == classes.size and result.bucket.allowance == allowance
+pub fn Scheduler.new(
+  classes: [TrafficClass],
+  allowance: Allowance,
+  standby_allowance: Allowance? = none,
+) -> Scheduler {
+  claim result.class_count() == classes.size
+  claim identical(result.buckets, Buckets.full(allowance, standby_allowance))
   claim result.has_classes(classes)
   claim every index, class in classes {
     result.queued(index) == 0 and result.has_priority(index) == (class.service is :priority)
@@ -35,7 +40,7 @@ pub fn Scheduler.new(classes: [TrafficClass], allowance: Allowance) -> Scheduler
   Scheduler {
     queues: classes.map(class => Queue { service: class.service, limit: class.queue_limit }),
     turn: max(classes.size - 1, 0),
-    bucket: Bucket.full(allowance),
+    buckets: Buckets.full(allowance, standby_allowance),
   }
 }
 
@@ -62,7 +67,7 @@ pub fn Scheduler.enqueue(edit self, packet: Packet) -> Bool {
   require packet.traffic_class < @class_count()
 
   claim result == old (@queued(packet.traffic_class) < @queues[packet.traffic_class].limit)
-  claim @has_same_classes(old self) and identical(@bucket, old @bucket)
+  claim @has_same_classes(old self) and identical(@buckets, old @buckets)
   claim every a in 0..@class_count() {
     every b in 0..@class_count() { @lead(a, b) == (old self).lead(a, b) }
   }
@@ -84,8 +89,9 @@ pub fn Scheduler.others_wait(self) -> Bool {
   @queues.any(queue => queue.service is not :priority and not queue.packets.is_empty())
 }
 
-// Priority traffic that holds nobody up doesn't use its allowance.
-pub fn Scheduler.dequeue(edit self, now: Time) -> Packet? {
+// Chooses the packet to send on `link`. Priority traffic that holds nobody up doesn't use its
+// allowance.
+pub fn Scheduler.dequeue(edit self, link: LinkName, now: Time) -> Packet? {
   // The line is never left idle while a packet waits, and only the packet that's returned leaves.
   claim (result is none) == old @is_empty()
   claim if result is some(packet) {
@@ -94,19 +100,17 @@ pub fn Scheduler.dequeue(edit self, now: Time) -> Packet? {
     identical(self, old self)
   }
 
-  // Priority traffic goes first whenever there's credit for its packet.
+  // Priority traffic goes first whenever that link has credit for its packet.
   claim if old @queues.first_where(queue => queue.is_urgent()) is some(queue)
-      and queue.packets[0].bytes * microbits_per_byte <= old @bucket.credit_at(now) {
+      and queue.packets[0].bytes * microbits_per_byte <= old @buckets.on(link).credit_at(now) {
     result == queue.packets[0]
   }
 
   // Credit is spent on just the priority packets that are sent while others wait.
-  claim @bucket.allowance == old @bucket.allowance
   claim if result is some(packet) and @has_priority(packet.traffic_class) and old @others_wait() {
-    @bucket.spent_at == now
-      and @bucket.credit_at(now) == old @bucket.credit_at(now) - packet.bytes * microbits_per_byte
+    @buckets.has_spent(old @buckets, link, packet.bytes, now)
   } else {
-    identical(@bucket, old @bucket)
+    identical(@buckets, old @buckets)
   }
 
   claim if result is some(packet) { @has_counted(packet, old self) }
@@ -116,7 +120,9 @@ pub fn Scheduler.dequeue(edit self, now: Time) -> Packet? {
   others_wait = @others_wait()
   if @queues.find_where(queue => queue.is_urgent()) is some(class) {
     edit packets = @queues[class].packets
-    if not others_wait or @bucket.spend(packets[0].bytes, now) { return packets.pop_front() }
+    if not others_wait or @buckets.on(link).spend(packets[0].bytes, now) {
+      return packets.pop_front()
+    }
   }
 
   if others_wait { @dequeue_in_turn() } else { none }
@@ -126,7 +132,7 @@ fn Scheduler.dequeue_in_turn(edit self) -> Packet {
   proved require @others_wait()
 
   claim @is_without(result, old self) and not @has_priority(result.traffic_class)
-  claim identical(@bucket, old @bucket)
+  claim identical(@buckets, old @buckets)
   claim @has_counted(result, old self)
 
   @skip_empty_rounds()
@@ -171,7 +177,7 @@ fn Scheduler.skip_empty_rounds(edit self) {
   proved require @others_wait()
 
   claim any queue in @queues { queue.can_send_after(1) }
-  claim @turn == old @turn and identical(@bucket, old @bucket) and @has_same_classes(old self)
+  claim @turn == old @turn and identical(@buckets, old @buckets) and @has_same_classes(old self)
   claim every class, queue in @queues { identical(queue.packets, (old @queues)[class].packets) }
   claim leads_moved(old @queues, @turn, @queues, @turn, 0, 0)
 

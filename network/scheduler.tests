@@ -23,12 +23,17 @@ fn Scheduler.fill(edit self, class: Size, count: Size, bytes: PacketBytes) {
   for number in 0..count { expect @offer(class, bytes, number) }
 }
 
-fn Scheduler.next(edit self, now: Time = 0s) -> Packet {
-  @dequeue(now) else panic("a packet is queued")
+fn Scheduler.next(edit self, now: Time = 0s, link: LinkName = :main) -> Packet {
+  @dequeue(link, now) else panic("a packet is queued")
 }
 
-fn Scheduler.next_classes(edit self, count: Size, now: Time = 0s) -> List<Int> {
-  List.filled_by(count, _ => Int(@next(now).traffic_class))
+fn Scheduler.next_classes(
+  edit self,
+  count: Size,
+  now: Time = 0s,
+  link: LinkName = :main,
+) -> List<Int> {
+  List.filled_by(count, _ => Int(@next(now, link).traffic_class))
 }
 
 test "a queue keeps its order, and refuses packets when it's full" {
@@ -37,7 +42,7 @@ test "a queue keeps its order, and refuses packets when it's full" {
   expect not scheduler.offer(0, 1)
   expect scheduler.next().number == 0
   expect scheduler.next().number == 1
-  expect scheduler.dequeue(0s) is none
+  expect scheduler.dequeue(:main, 0s) is none
 }
 
 test "a class carries what it didn't use into the next round" {
@@ -109,4 +114,18 @@ test "priority classes share one allowance, in the order that they're listed" {
   scheduler.fill(1, 2, 200)
   scheduler.fill(0, 1, 200)
   expect scheduler.next_classes(4) == [0, 1, 2, 1]
+}
+
+test "each link earns credit at its own rate, up to its own burst, while the other is in use" {
+  // It earns a byte every two milliseconds.
+  standby = Allowance { bits_per_second: 4000, burst_bytes: 600 }
+  var scheduler = Scheduler([sharing(1500), urgent], allowance, standby)
+  scheduler.fill(0, 20, 1500)
+  scheduler.fill(1, 20, 200)
+  expect scheduler.next_classes(4, 0s, :standby) == [1, 1, 1, 0]
+  expect scheduler.next_classes(3, 0s, :main) == [1, 1, 0]
+  expect scheduler.next_classes(3, 400ms, :main) == [1, 1, 0]
+  expect scheduler.next_classes(2, 400ms, :standby) == [1, 0]
+  expect scheduler.next_classes(4, 1h, :standby) == [1, 1, 1, 0]
+  expect scheduler.next_classes(3, 1h, :main) == [1, 1, 0]
 }

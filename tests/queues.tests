@@ -3,30 +3,39 @@
 
 import ./sketches { Sketch, Watched, watch, watch_scenario }
 import /network/packet { Packet }
-import /scenario { Allowance, TrafficClass }
+import /scenario { Allowance, LinkName, TrafficClass }
+
+data Account {
+  allowance: Allowance,
+  // How much of the burst has been used and not earned back, in millionths of a bit.
+  debt: Int = 0,
+}
 
 type PlainQueues {
   classes: List<TrafficClass>,
-  allowance: Allowance,
+  // The main link uses the first, and the standby link the last, which may be the same one.
+  accounts: List<Account>,
   waiting: List<List<Packet>>,
   deficits: List<Int>,
   turn: Size,
-  // How much of the burst has been used and not earned back, in millionths of a bit.
-  debt: Int = 0,
   now: Duration = 0s,
 }
 
-fn PlainQueues.choose(edit self, now: Duration) -> Packet {
-  @debt = max(@debt - @allowance.bits_per_second * (now - @now).micros(), 0)
+fn PlainQueues.choose(edit self, link: LinkName, now: Duration) -> Packet {
+  for edit account in @accounts {
+    account.debt = max(account.debt - account.allowance.bits_per_second * (now - @now).micros(), 0)
+  }
+
   @now = now
 
   busy = List.filled_by(@classes.size, class => class).filter(class => @waiting[class].size > 0)
   urgent = busy.filter(class => @classes[class].service is :priority)
   if urgent.first() is some(class) {
     if urgent == busy { return @waiting[class].remove(0) }
-    debt = @debt + @waiting[class][0].bytes * 8_000_000
-    if debt <= @allowance.burst_bytes * 8_000_000 {
-      @debt = debt
+    edit account = @accounts[if link is :main { 0 } else { @accounts.size - 1 }]
+    debt = account.debt + @waiting[class][0].bytes * 8_000_000
+    if debt <= account.allowance.burst_bytes * 8_000_000 {
+      account.debt = debt
       return @waiting[class].remove(0)
     }
   }
@@ -46,10 +55,14 @@ fn PlainQueues.choose(edit self, now: Duration) -> Packet {
 fn expect_plain_queues(run: Watched) {
   var plain = PlainQueues {
     classes: run.scenario.classes,
-    allowance: run.scenario.priority_allowance,
+    accounts: [Account { allowance: run.scenario.priority_allowance }],
     waiting: [[], [], []],
     deficits: [0, 0, 0],
     turn: 2,
+  }
+
+  if run.scenario.standby_allowance is some(allowance) {
+    plain.accounts.push(Account { allowance })
   }
 
   for event in run.events {
@@ -60,7 +73,7 @@ fn expect_plain_queues(run: Watched) {
       if has_room { plain.waiting[class].push(event.packet) }
     }
 
-    if event.stage is :sent(_) { expect plain.choose(event.at) == event.packet }
+    if event.stage is :sent(link) { expect plain.choose(link, event.at) == event.packet }
   }
 }
 

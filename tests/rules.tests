@@ -5,7 +5,7 @@ import ./sketches { Digit, Sketch, busy_time, is_down, watch, watch_scenario }
 import /branchline { Simulation }
 import /network/journal { PacketEvent, Stage }
 import /network/prober { Switch }
-import /scenario { Call, Flow, Link, LinkName, Scenario, Time }
+import /scenario { Allowance, Call, Flow, Link, LinkName, Scenario, Time }
 import /traffic/listener { CallReport, Gap }
 
 test "each packet is in one place, and the reports count it there" (sketch: Sketch, end: Digit) {
@@ -64,10 +64,19 @@ test "priority traffic keeps to its allowance in every stretch of time" (sketch:
     }
   }
 
-  allowance = run.scenario.priority_allowance
-  for index, first in ahead_of_others {
+  main = run.scenario.priority_allowance
+  if run.scenario.standby_allowance is some(standby) {
+    expect_within(main, ahead_of_others.filter(event => event.stage is :sent(:main)))
+    expect_within(standby, ahead_of_others.filter(event => event.stage is :sent(:standby)))
+  } else {
+    expect_within(main, ahead_of_others)
+  }
+}
+
+fn expect_within(allowance: Allowance, sent: [PacketEvent]) {
+  for index, first in sent {
     var bytes = 0
-    for last in ahead_of_others[index..] {
+    for last in sent[index..] {
       bytes += last.packet.bytes
       earned = allowance.bits_per_second * (last.at - first.at).micros() / 8_000_000
       expect bytes <= allowance.burst_bytes + earned

@@ -9,6 +9,7 @@ import /scenario {
 pub type Digit = Int where 0 <= it <= 9
 
 pub data LinkSketch { speed: Digit, delay: Digit, outages: [(Digit, Digit); 3] }
+pub data AllowanceSketch { rate: Digit, burst: Digit }
 pub data ClassSketch { has_priority: Bool, quantum: Digit, limit: Digit }
 pub data FlowSketch { class: Digit, start: Digit, size: Digit }
 
@@ -24,7 +25,8 @@ pub data Sketch {
   main: LinkSketch,
   standby: LinkSketch,
   probing: [Digit; 3],
-  allowance: (Digit, Digit),
+  allowance: AllowanceSketch,
+  standby_allowance: AllowanceSketch?,
   classes: [ClassSketch; 3],
   calls: [CallSketch; 2],
   transfers: [FlowSketch; 3],
@@ -48,14 +50,16 @@ pub fn Sketch.scenario(self) -> Scenario {
       service: if class.has_priority { :priority } else { :round_robin(100 + class.quantum * 400) },
       queue_limit: 1 + class.limit * 2,
     }),
-    priority_allowance: Allowance {
-      bits_per_second: @allowance.0 * 10_000,
-      burst_bytes: 1500 + @allowance.1 * 100,
-    },
+    priority_allowance: @allowance.allowance(),
+    standby_allowance: @standby_allowance.map(sketch => sketch.allowance()),
     calls: List.filled_by(2, index => @calls[index].call(index)),
     transfers: List.filled_by(3, index => @transfers[index].transfer(index)),
     seed: @seed,
   }
+}
+
+fn AllowanceSketch.allowance(self) -> Allowance {
+  Allowance { bits_per_second: @rate * 10_000, burst_bytes: 1500 + @burst * 100 }
 }
 
 fn LinkSketch.link(self) -> Link {

@@ -160,6 +160,21 @@ static void test_the_seed_decides_how_late_a_phone_is(void) {
   assert(total_lateness(5 * MS, 0) != total_lateness(5 * MS, UINT64_MAX));
 }
 
+static void test_a_standby_allowance_counts_only_if_it_is_given(void) {
+  branchline_Call call = minute_call;
+  branchline_Scenario scenario = office;
+  scenario.calls = (branchline_CallList){.data = &call, .size = 1};
+  scenario.standby_allowance.value =
+    (branchline_Allowance){.bits_per_second = 400000, .burst_bytes = 199};
+  branchline_Simulation simulation = start(&scenario);
+  branchline_drop_Simulation(&simulation);
+
+  scenario.standby_allowance.is_some = true;
+  branchline_SimulationOrProblem made = branchline_Simulation_new(&scenario);
+  assert(made.kind == branchline_SimulationOrProblem_failed);
+  assert(made.failed.kind == branchline_Problem_packet_over_burst);
+}
+
 static void test_a_number_out_of_range_stops_the_call(void) {
   branchline_Scenario scenario = office;
   scenario.standby.bits_per_second = 0;
@@ -175,6 +190,7 @@ int main(void) {
   test_an_unknown_class_is_refused();
   test_a_jitter_of_a_whole_interval_is_refused();
   test_the_seed_decides_how_late_a_phone_is();
+  test_a_standby_allowance_counts_only_if_it_is_given();
   test_a_number_out_of_range_stops_the_call();
   puts("The C tests passed.");
 }

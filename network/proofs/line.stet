@@ -2,41 +2,83 @@
 
 part of line
 
-// Whether what has gone ahead since any event, plus the credit that's left, is within the
-// allowance.
-spec fn pays_for(bucket: Bucket, history: [PacketEvent], classes: [TrafficClass]) -> Bool {
+// Whether the traffic on those links has kept to the bucket's allowance, and still would if it
+// spent all the credit that's left.
+spec fn pays_for(
+  bucket: Bucket,
+  history: [PacketEvent],
+  classes: [TrafficClass],
+  links: Links,
+) -> Bool {
   now = latest(history)
-  bucket.spent_at <= now <= max_time and every first in 0..history.size {
-    (
-      bytes_ahead(history, classes) - bytes_ahead(history[..first], classes)
-        - bucket.allowance.burst_bytes
-    ) * 8_000_000 + bucket.credit_at(now)
-      <= bucket.allowance.bits_per_second * (now.micros() - history[first].at.micros())
-  }
+  keeps_to_allowance(history, classes, links, bucket.allowance)
+    and bucket.spent_at <= now <= max_time
+    and every first in 0..history.size {
+      (
+        bytes_ahead(history, classes, links) - bytes_ahead(history[..first], classes, links)
+          - bucket.allowance.burst_bytes
+      ) * 8_000_000 + bucket.credit_at(now)
+        <= bucket.allowance.bits_per_second * (now.micros() - history[first].at.micros())
+    }
 }
 
-// The rule survives one more event, if the bucket paid for whatever went ahead in it.
+spec fn all_pay(buckets: Buckets, history: [PacketEvent], classes: [TrafficClass]) -> Bool {
+  pays_for(buckets.on(:main), history, classes, :only(:main))
+    and pays_for(buckets.on(:standby), history, classes, :only(:standby))
+    and if buckets.are_shared() { pays_for(buckets.on(:main), history, classes, :both) }
+}
+
+// The rule survives one more event, if the bucket paid for whatever went ahead in it. A shared
+// bucket may have paid for the other link too.
 proof fn stays_within_allowance(
   before: Bucket,
   after: Bucket,
   history: [PacketEvent],
   classes: [TrafficClass],
+  links: Links,
 ) {
   require history.size > 0 and after.allowance == before.allowance
 
   spec earlier = history[..history.size - 1]
   spec now = latest(history)
 
-  require pays_for(before, earlier, classes)
-    and keeps_to_allowance(earlier, classes, before.allowance)
+  require pays_for(before, earlier, classes, links)
   require latest(earlier) <= now <= max_time and after.spent_at <= now
   require after.credit_at(now)
-    == before.credit_at(now)
-      - (bytes_ahead(history, classes) - bytes_ahead(earlier, classes)) * 8_000_000
+    <= before.credit_at(now)
+      - (bytes_ahead(history, classes, links) - bytes_ahead(earlier, classes, links)) * 8_000_000
 
-  claim pays_for(after, history, classes) and keeps_to_allowance(history, classes, after.allowance)
+  claim pays_for(after, history, classes, links)
 
   earns_its_rate(before, latest(earlier), now)
+}
+
+// It does so on every link, if a packet that went ahead was paid for on the one that it took.
+proof fn stays_within_allowances(
+  before: Buckets,
+  after: Buckets,
+  history: [PacketEvent],
+  classes: [TrafficClass],
+) {
+  require history.size > 0
+
+  spec earlier = history[..history.size - 1]
+  spec last = history[history.size - 1]
+
+  require all_pay(before, earlier, classes) and latest(earlier) <= last.at <= max_time
+  require if last.stage is :sent(link) and goes_ahead(last.packet, earlier, classes) {
+    after.has_spent(before, link, last.packet.bytes, last.at)
+  } else {
+    identical(after, before)
+  }
+
+  claim all_pay(after, history, classes)
+
+  stays_within_allowance(before.on(:main), after.on(:main), history, classes, :only(:main))
+  stays_within_allowance(before.on(:standby), after.on(:standby), history, classes, :only(:standby))
+  if before.are_shared() {
+    stays_within_allowance(before.on(:main), after.on(:main), history, classes, :both)
+  }
 }
 
 // How much more than its share class `a` sent in these events, in the units of a lead.
