@@ -2,11 +2,12 @@
 // run of them.
 
 import ./branchline { Simulation }
-import ./network/bucket { capacity }
+import ./network/bucket { capacity, earns_its_rate }
 import ./network/journal { PacketEvent }
 import ./network/packet { Packet, microbits_per_byte }
 import ./network/scheduler { Scheduler }
-import ./scenario { LinkName, Time }
+import ./scenario { LinkName, Scenario, Time }
+import ./traffic/phone { offer_time }
 
 // A watcher is told the whole history that the rules are claimed of, once and in order.
 pub fn watcher_sees_the_history(edit simulation: Simulation, end: Time) -> ProofOnly<Bool> {
@@ -21,6 +22,18 @@ pub fn watcher_sees_the_history(edit simulation: Simulation, end: Time) -> Proof
         and simulation.history() == before.history() + seen
     }
   )
+}
+
+// In a scenario that's accepted, jitter never makes a packet catch up with a later one.
+pub proof fn speech_stays_in_order(scenario: Scenario, position: Size, earlier: Size, later: Size) {
+  require scenario.is_valid() and position < scenario.calls.size
+
+  spec call = scenario.calls[position]
+
+  require earlier < later < call.packet_count()
+
+  claim offer_time(call, scenario.seed, position, earlier)
+    < offer_time(call, scenario.seed, position, later)
 }
 
 pub type Step = enqueue(Packet) | dequeue(LinkName) | wait_until(Time)
@@ -43,12 +56,18 @@ pub fn keeps_to_allowance(
   spec var bytes = 0
   var now = start
   for step in steps {
+    invariant scheduler.buckets.on(link).allowance == allowance
+    invariant scheduler.buckets.are_shared() == is_shared
+    invariant scheduler.buckets.on(link).spent_at <= now
     invariant bytes * microbits_per_byte + scheduler.buckets.on(link).credit_at(now)
       <= capacity(allowance) + allowance.bits_per_second * (now.micros() - start.micros())
 
     match step {
       :enqueue(packet) => _ = scheduler.enqueue(packet)
-      :wait_until(time) => now = max(now, time)
+      :wait_until(time) => {
+        proof earns_its_rate(scheduler.buckets.on(link), now, max(now, time))
+        now = max(now, time)
+      }
       :dequeue(sent_on) => {
         spec is_counted = scheduler.others_wait() and (sent_on == link or is_shared)
         packet = scheduler.dequeue(sent_on, now) else continue
