@@ -2,7 +2,7 @@
 // run of them.
 
 import ./branchline { Simulation }
-import ./network/bucket { capacity, earns_its_rate }
+import ./network/bucket { capacity }
 import ./network/journal { PacketEvent }
 import ./network/packet { Packet, microbits_per_byte }
 import ./network/scheduler { Scheduler }
@@ -58,16 +58,12 @@ pub fn keeps_to_allowance(
   for step in steps {
     invariant scheduler.buckets.on(link).allowance == allowance
     invariant scheduler.buckets.are_shared() == is_shared
-    invariant scheduler.buckets.on(link).spent_at <= now
     invariant bytes * microbits_per_byte + scheduler.buckets.on(link).credit_at(now)
       <= capacity(allowance) + allowance.bits_per_second * (now.micros() - start.micros())
 
     match step {
       :enqueue(packet) => _ = scheduler.enqueue(packet)
-      :wait_until(time) => {
-        proof earns_its_rate(scheduler.buckets.on(link), now, max(now, time))
-        now = max(now, time)
-      }
+      :wait_until(time) => now = max(now, time)
       :dequeue(sent_on) => {
         spec is_counted = scheduler.others_wait() and (sent_on == link or is_shared)
         packet = scheduler.dequeue(sent_on, now) else continue

@@ -50,6 +50,7 @@ proof fn stays_within_allowance(
 
   claim pays_for(after, history, classes, links)
 
+  // Since the event before, the credit has grown no faster than the allowance's rate.
   earns_its_rate(before, latest(earlier), now)
 }
 
