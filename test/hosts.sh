@@ -21,5 +21,9 @@ grep -qx 'At 79.52s traffic moved to the main link.' dist/fallback.txt
 grep -q '^60 of 60 teller requests finished' dist/fallback.txt
 grep -qx '   0      1    1.20s    1.20s' dist/fallback.txt
 
+# Six calls on an allowance for five each lose about a sixth of their 120s, thanks to their jitter.
+dist/fallback 1000 6 > dist/crowded.txt
+test "$(grep -cE '^   [0-5] .* (1[7-9]|2[0-2])\.[0-9]{2}s$' dist/crowded.txt)" = 6
+
 compile busy_day
 dist/busy_day

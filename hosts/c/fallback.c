@@ -41,6 +41,7 @@ static branchline_Simulation start(int64_t standby_bits_per_second, int call_cou
   };
 
   // These are G.711 calls, of 80 kbit/s each. Real phones aren't in step, so their starts differ.
+  // With nearly a whole interval of jitter, no call's start can shelter it from a full queue.
   branchline_Call *calls = calloc((size_t)call_count, sizeof *calls);
   if (!calls) {
     perror("fallback");
@@ -50,6 +51,7 @@ static branchline_Simulation start(int64_t standby_bits_per_second, int call_cou
     calls[i] = (branchline_Call){
       .traffic_class = VOICE, .start = 20 * MS * i / call_count, .duration = STUDY,
       .packet_bytes = 200, .packet_interval = 20 * MS, .playout_delay = 150 * MS,
+      .jitter = 20 * MS - 1,
     };
   }
 
