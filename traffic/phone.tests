@@ -66,3 +66,8 @@ test "the longest jitter is drawn from its whole range" {
 
   expect Set.of(tenths) == Set.of([0, 1, 2, 3, 4, 5, 6, 7, 8, 9])
 }
+
+// A change to how lateness is drawn would change the results of every study that has jitter.
+test "a seed gives the same draws in every build" {
+  expect lateness(5ms, 7, 2)[..4] == [4512, 3333, 315, 1755]
+}
