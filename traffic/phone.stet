@@ -11,6 +11,7 @@ pub fn offer_time(call: Call, seed: Seed, position: Size, number: Size) -> Durat
   spec on_time = call.start.micros() + number * call.packet_interval.micros()
   claim on_time <= result.micros() <= on_time + call.jitter.micros()
 
+  if call.jitter == 0s { return call.spoken_at(number) }  // This only saves time.
   var rng = packet_rng(seed, position, number)
   call.spoken_at(number) + rng.below(call.jitter.micros() + 1) * 1us
 }
