@@ -10,9 +10,11 @@ import ./network/prober { Prober, Switch, is_up_to_date }
 import ./scenario { LinkName, Problem, Scenario, Seed, Time, max_time }
 import ./traffic/connection { Connection, TransferReport }
 import ./traffic/listener { CallReport, Listener }
+import ./traffic/outcome { OutcomeReport }
 import ./traffic/phone
 import ./traffic/segments
 import ./traffic/sender { Ack }
+import ./traffic/switchboard { Switchboard }
 
 pub data ClassReport {
   packets: PacketCounts,
@@ -33,9 +35,12 @@ pub type Simulation {
   agenda: Agenda<Event>,
   // When to look at each transfer's deadline, by the transfer's position.
   alarms: Agenda<Size>,
+  // When each call that hasn't ended may next start or end, by the call's position.
+  reviews: Agenda<Size>,
   line: Line,
   prober: Prober,
   seed: Seed,
+  switchboard: Switchboard,
   listeners: List<Listener>,
   connections: List<Connection>,
   // One for each class.
@@ -103,16 +108,22 @@ export fn Simulation.new(scenario: Scenario) -> Simulation fails Problem {
   var simulation = Simulation {
     agenda: Agenda.new(),
     alarms: Agenda.new(),
+    reviews: Agenda.new(),
     prober: Prober(scenario.probing, line.wire(:main)),
     line,
     seed: scenario.seed,
+    switchboard: Switchboard(scenario.calls),
     listeners: scenario.calls.map(call => Listener(call)),
     connections: scenario.transfers.map(transfer => Connection(transfer)),
     histograms: List.filled(scenario.classes.size, Histogram()),
     scenario: proof_only(scenario),
   }
 
-  for index in 0..scenario.calls.size { simulation.plan_speech(index, 0) }
+  for index, call in scenario.calls {
+    simulation.reviews.add(call.start, index)
+    simulation.plan_speech(index, 0)
+  }
+
   for index, transfer in scenario.transfers {
     simulation.agenda.add(transfer.start, :transfer_starts(index))
   }
@@ -177,8 +188,11 @@ export fn Simulation.call_report(self, index: Size) -> CallReport? {
   claim (result is none) == (index >= @scenario.calls.size)
   claim if result is some(report) { @listeners[index].is_described_by(report, @clock) }
 
-  (try @listeners.get(index)).report(@clock)
+  (try @listeners.get(index)).report(@clock, @switchboard.outcome(index))
 }
+
+// Counts the scenario's calls by their outcomes so far.
+export fn Simulation.outcome_report(self) -> OutcomeReport { @switchboard.report() }
 
 // Returns none if there's no such transfer.
 export fn Simulation.transfer_report(self, index: Size) -> TransferReport? {
@@ -210,7 +224,8 @@ fn Simulation.step(edit self, end: Time) -> Bool {
   claim if not result and end >= @clock { not @line.idles_before(end + 1us) }
 
   landing = @line.next_landing()
-  event_at = earliest(@prober.probe.known_at, @agenda.next_time())
+  review_at = earliest(@prober.probe.known_at, @reviews.next_time())
+  event_at = earliest(review_at, @agenda.next_time())
   planned_at = earliest(event_at, @alarms.next_time())
   at = earliest(earliest(planned_at, landing?.ends_at), @line.next_send(@clock))
   if at > end { return false }
@@ -223,6 +238,8 @@ fn Simulation.step(edit self, end: Time) -> Bool {
     @arrive(flight.link)
   } else if @prober.probe.known_at == at {
     @prober.end_probe(@line.wire(:main))
+  } else if review_at == at {
+    @review_next_call()
   } else if event_at == at {
     @handle(@agenda.pop() else panic("next_time found an event"))
   } else if planned_at == at {
@@ -260,6 +277,15 @@ fn Simulation.arrive(edit self, link: LinkName) {
       if wire.stays_up(@clock, back_at) { @agenda.add(back_at, :ack_arrives(index, ack)) }
     }
   }
+}
+
+// Starts or ends the call whose review is due, and plans its next one.
+fn Simulation.review_next_call(edit self) {
+  index = @reviews.pop() else panic("next_time found a review")
+  if @switchboard.outcome(index) is :not_started { @switchboard.start(index) }
+
+  end = @listeners[index].call.end()
+  if @clock == end { @switchboard.complete(index, @clock) } else { @reviews.add(end, index) }
 }
 
 fn Simulation.plan_speech(edit self, index: Size, number: Size) {

@@ -52,7 +52,7 @@ fn Simulation.transfer(self, index: Size) -> TransferReport {
 
 test "a call on a healthy line has no gaps" {
   simulation = Scenario { ..office, calls: [minute_call] }.run(2m)
-  expect simulation.call(0) == CallReport { packets_due: 3000 }
+  expect simulation.call(0) == CallReport { packets_due: 3000, outcome: :completed(1m) }
   expect simulation.class(voice).packets.delivered == 3000
   expect simulation.class(voice).delays is some(delays)
     and delays.min == 10.2ms

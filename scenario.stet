@@ -95,6 +95,9 @@ pub fn Call.packet_count(self) -> Size {
 
 pub fn Call.spoken_at(self, number: Size) -> Duration { @start + @packet_interval * number }
 
+// The end of its duration, rounded up to whole packets.
+pub fn Call.end(self) -> Duration { @spoken_at(@packet_count()) }
+
 pub fn Call.played_at(self, number: Size) -> Duration {
   claim if number <= @packet_count() {
     result.micros()

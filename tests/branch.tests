@@ -2,6 +2,8 @@
 
 import /branchline { Simulation }
 import /scenario { Allowance, Call, Link, LinkSpeed, Probing, Scenario, Time, TrafficClass }
+import /traffic/listener { CallReport }
+import /traffic/outcome { Outcome }
 
 pub const study_time: Time = 100s
 
@@ -41,4 +43,14 @@ pub fn missed(scenario: Scenario, end: Time = study_time) -> List<Int> {
   List.filled_by(scenario.calls.size, index => {
     simulation.call_report(index)?.packets_missed else panic("no call")
   })
+}
+
+pub fn call_reports(simulation: Simulation) -> List<CallReport> {
+  var reports = List<CallReport>()
+  while simulation.call_report(reports.size) is some(report) { reports.push(report) }
+  reports
+}
+
+pub fn outcomes(simulation: Simulation) -> List<Outcome> {
+  call_reports(simulation).map(report => report.outcome)
 }

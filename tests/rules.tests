@@ -254,12 +254,20 @@ test "a call is silent just where a packet wasn't delivered in time" (sketch: Sk
       was_heard = is_heard
     }
 
+    over_at = call.start + call.packet_interval * speech_times(call).size
     expect run.simulation.call_report(index) == CallReport {
       packets_due: due.size,
       packets_missed: missed,
       silence: call.packet_interval * missed,
       longest_gap: gaps.map(gap => gap.duration).max() else 0s,
       gaps,
+      outcome: if end < call.start {
+        :not_started
+      } else if end < over_at {
+        :in_progress
+      } else {
+        :completed(over_at)
+      },
     }
   }
 }

@@ -1,5 +1,6 @@
 // The far end of a call, which hears a gap wherever a packet isn't there in time to be played.
 
+import ./outcome { Outcome }
 import /scenario { Call, Time }
 
 // A stretch of silence. Its start is when the first missing packet should have been played.
@@ -13,6 +14,7 @@ pub data CallReport {
   silence: Duration = 0s,
   longest_gap: Duration = 0s,
   gaps: List<Gap> = [],
+  outcome: Outcome,
 }
 
 // The packets from `first` up to, but not including, `end`.
@@ -63,11 +65,11 @@ pub fn Listener.receive(edit self, number: Size, now: Time) {
   }
 }
 
-pub fn Listener.report(self, now: Time) -> CallReport {
-  claim @is_described_by(result, now)
+pub fn Listener.report(self, now: Time, outcome: Outcome) -> CallReport {
+  claim @is_described_by(result, now) and result.outcome == outcome
 
   packets_due = @packets_due(now)
-  var report = CallReport { packets_due }
+  var report = CallReport { packets_due, outcome }
   missed = @missed(packets_due)
   for index, run in missed {
     invariant report.packets_due == packets_due and report.gaps.size == index

@@ -13,25 +13,26 @@ test "lost and late packets that are next to each other make one gap" {
   listener.receive(0, 1100ms)
   listener.receive(2, 1140ms + 1us)
   for number in 3..9 { listener.receive(number, 1160ms) }
-  expect listener.report(1h) == CallReport {
+  expect listener.report(1h, :completed(1.2s)) == CallReport {
     packets_due: 10,
     packets_missed: 3,
     silence: 60ms,
     longest_gap: 40ms,
     gaps: [Gap { start: 1120ms, duration: 40ms }, Gap { start: 1280ms, duration: 20ms }],
+    outcome: :completed(1.2s),
   }
 }
 
 test "a packet isn't missed until it's due" {
   listener = Listener(short_call)
-  expect listener.report(1100ms - 1us).gaps == []
-  expect listener.report(1100ms).gaps == [Gap { start: 1100ms, duration: 20ms }]
+  expect listener.report(1100ms - 1us, :in_progress).gaps == []
+  expect listener.report(1100ms, :in_progress).gaps == [Gap { start: 1100ms, duration: 20ms }]
 }
 
 test "a second copy of a packet changes nothing" {
   var listener = Listener(short_call)
   for number in [0, 1, 2, 1, 0, 2] { listener.receive(number, 1100ms) }
-  expect listener.report(1160ms).gaps == [Gap { start: 1160ms, duration: 20ms }]
+  expect listener.report(1160ms, :in_progress).gaps == [Gap { start: 1160ms, duration: 20ms }]
 }
 
 type DelayMs = Int where 0 <= it <= 130
@@ -53,5 +54,5 @@ test "the gaps are just the packets that were lost or late" (delays: [DelayMs?; 
     if at <= now { listener.receive(number, at * 1ms) }
   }
 
-  expect listener.report(now * 1ms).gaps == expected
+  expect listener.report(now * 1ms, :in_progress).gaps == expected
 }
