@@ -112,7 +112,7 @@ export fn Simulation.new(scenario: Scenario) -> Simulation fails Problem {
     prober: Prober(scenario.probing, line.wire(:main)),
     line,
     seed: scenario.seed,
-    switchboard: Switchboard(scenario.calls),
+    switchboard: Switchboard(scenario),
     listeners: scenario.calls.map(call => Listener(call)),
     connections: scenario.transfers.map(transfer => Connection(transfer)),
     histograms: List.filled(scenario.classes.size, Histogram()),
@@ -225,21 +225,25 @@ fn Simulation.step(edit self, end: Time) -> Bool {
 
   landing = @line.next_landing()
   review_at = earliest(@prober.probe.known_at, @reviews.next_time())
-  event_at = earliest(review_at, @agenda.next_time())
+  is_over_budget = not @switchboard.fits(@active_link())
+  event_at = if is_over_budget { @clock } else { earliest(review_at, @agenda.next_time()) }
   planned_at = earliest(event_at, @alarms.next_time())
   at = earliest(earliest(planned_at, landing?.ends_at), @line.next_send(@clock))
   if at > end { return false }
   if at < @clock { panic("nothing is planned for the past") }
   @clock = at
 
-  // Within one instant, alarms ring after every reply has come. Sending is last, so that it chooses
-  // among all that has been offered.
+  // Within one instant, the budget is applied once every call has started or ended, and before any
+  // phone speaks. Alarms ring after every reply has come. Sending is last, so that it chooses among
+  // all that has been offered.
   if landing is some(flight) and flight.ends_at == at {
     @arrive(flight.link)
   } else if @prober.probe.known_at == at {
     @prober.end_probe(@line.wire(:main))
   } else if review_at == at {
     @review_next_call()
+  } else if is_over_budget {
+    @switchboard.apply_budget(@active_link(), @clock)
   } else if event_at == at {
     @handle(@agenda.pop() else panic("next_time found an event"))
   } else if planned_at == at {
@@ -283,6 +287,7 @@ fn Simulation.arrive(edit self, link: LinkName) {
 fn Simulation.review_next_call(edit self) {
   index = @reviews.pop() else panic("next_time found a review")
   if @switchboard.outcome(index) is :not_started { @switchboard.start(index) }
+  if @switchboard.outcome(index) is not :in_progress { return }  // It was blocked or cut.
 
   end = @listeners[index].call.end()
   if @clock == end { @switchboard.complete(index, @clock) } else { @reviews.add(end, index) }
@@ -296,6 +301,8 @@ fn Simulation.plan_speech(edit self, index: Size, number: Size) {
 }
 
 fn Simulation.speak(edit self, index: Size, number: Size) {
+  if @switchboard.outcome(index) is not :in_progress { return }
+
   call = @listeners[index].call
   _ = @line.offer(Packet {
     flow: :call(index),

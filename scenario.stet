@@ -13,6 +13,8 @@ pub type Quantum = Size where it >= 1
 pub type ProbeCount = Size where it >= 1
 pub type TransferBytes = Size where it >= 1
 pub type Seed = u64
+pub type CallBudget = Int where it >= 0
+pub type Rank = Int where it >= 0
 
 // A century, which is far enough below a Duration's limit that sums of times are exact.
 pub const max_time = 876_600h
@@ -31,6 +33,9 @@ pub data Link {
   delay: Time,
   // They can be in any order, and can overlap.
   outages: List<Outage> = [],
+  // How many bits a second the calls in progress may need while this link is in use. Without one,
+  // every call is admitted.
+  call_budget: CallBudget? = none,
 }
 
 pub type LinkName = main | standby
@@ -85,12 +90,19 @@ pub data Call {
   // Each packet is offered late by a time that's drawn evenly from 0 to this, including both. It
   // has to be less than the packet interval.
   jitter: Time = 0s,
+  // Calls of higher rank have the first claim on a budget. It changes nothing in the queues.
+  rank: Rank = 0,
 }
 
 pub fn Call.packet_count(self) -> Size {
   claim 0 <= result * @packet_interval.micros() - @duration.micros() < @packet_interval.micros()
 
   @duration.micros().ceil_div(@packet_interval.micros())
+}
+
+// How much of a budget it takes, in bits a second.
+pub fn Call.need(self) -> Size {
+  (@packet_bytes * 8 * 1s.micros()).ceil_div(@packet_interval.micros())
 }
 
 pub fn Call.spoken_at(self, number: Size) -> Duration { @start + @packet_interval * number }

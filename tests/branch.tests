@@ -1,7 +1,8 @@
 // The branch that the owner's worked examples start from.
 
 import /branchline { Simulation }
-import /scenario { Allowance, Call, Link, LinkSpeed, Probing, Scenario, Time, TrafficClass }
+import /network/line { PacketCounts }
+import /scenario { Allowance, Call, Link, LinkSpeed, Outage, Probing, Scenario, Time, TrafficClass }
 import /traffic/listener { CallReport }
 import /traffic/outcome { Outcome }
 
@@ -16,6 +17,9 @@ pub const usual_call = Call {
   packet_interval: 20ms,
   playout_delay: 150ms,
 }
+
+// On the main link, it moves traffic at 11.5s and 32.02s.
+pub const the_outage = Outage { start: 10s, duration: 20s }
 
 pub fn branch_with(main_speed: LinkSpeed, call_count: Size, jitter: Time = 0s) -> Scenario {
   Scenario {
@@ -53,4 +57,8 @@ pub fn call_reports(simulation: Simulation) -> List<CallReport> {
 
 pub fn outcomes(simulation: Simulation) -> List<Outcome> {
   call_reports(simulation).map(report => report.outcome)
+}
+
+pub fn class_counts(simulation: Simulation, class: Size) -> PacketCounts {
+  simulation.class_report(class)?.packets else panic("no class")
 }

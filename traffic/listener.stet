@@ -6,7 +6,8 @@ import /scenario { Call, Time }
 // A stretch of silence. Its start is when the first missing packet should have been played.
 pub data Gap { start: Duration, duration: Duration }
 
-// It covers the packets whose time to be played has come, so the last gap may still grow.
+// It covers the packets whose time to be played has come, so the last gap may still grow. If the
+// call was stopped short, it covers just those that were to be played before then.
 pub data CallReport {
   packets_due: Int,
   packets_missed: Int = 0,
@@ -68,7 +69,7 @@ pub fn Listener.receive(edit self, number: Size, now: Time) {
 pub fn Listener.report(self, now: Time, outcome: Outcome) -> CallReport {
   claim @is_described_by(result, now) and result.outcome == outcome
 
-  packets_due = @packets_due(now)
+  packets_due = @packets_due(now, outcome)
   var report = CallReport { packets_due, outcome }
   missed = @missed(packets_due)
   for index, run in missed {
@@ -89,7 +90,7 @@ pub fn Listener.report(self, now: Time, outcome: Outcome) -> CallReport {
 
 // Whether this is the one right report at `now`.
 pub spec fn Listener.is_described_by(self, report: CallReport, now: Time) -> Bool {
-  @are_due(report.packets_due, now)
+  @are_due(report.packets_due, now, report.outcome)
     and report.packets_missed == @count_missed(report.packets_due)
     and every moment: Duration {
       report.is_silent_at(moment) == @is_silent_at(moment, report.packets_due)
@@ -98,10 +99,12 @@ pub spec fn Listener.is_described_by(self, report: CallReport, now: Time) -> Boo
     and report.totals_its_gaps(@call)
 }
 
-// Whether the packets whose time to be played has come are just the first `due`.
-spec fn Listener.are_due(self, due: Int, now: Time) -> Bool {
+// Whether the packets whose time to be played has come, before any stop, are just the first `due`.
+spec fn Listener.are_due(self, due: Int, now: Time, outcome: Outcome) -> Bool {
   0 <= due <= @call.packet_count() and every number in 0..@call.packet_count() {
-    (number < due) == (@call.played_at(number) <= now)
+    played_at = @call.played_at(number)
+    is_too_late = outcome is :blocked(at) | :cut(at) and at <= played_at
+    (number < due) == (played_at <= now and not is_too_late)
   }
 }
 
@@ -145,11 +148,12 @@ spec fn is_gap_of(gap: Gap, run: Run, call: Call) -> Bool {
     and (gap.start + gap.duration).micros() == offset + run.end * call.packet_interval.micros()
 }
 
-fn Listener.packets_due(self, now: Time) -> Size {
-  claim @are_due(result, now)
+fn Listener.packets_due(self, now: Time, outcome: Outcome) -> Size {
+  claim @are_due(result, now, outcome)
 
-  if now < @call.played_at(0) { return 0 }
-  min((now - @call.played_at(0)) / @call.packet_interval + 1, @call.packet_count())
+  last = if outcome.stopped_at() is some(at) { min(now, at - 1us) } else { now }
+  if last < @call.played_at(0) { return 0 }
+  min((last - @call.played_at(0)) / @call.packet_interval + 1, @call.packet_count())
 }
 
 // Returns the runs that weren't heard, among the first `due` packets.

@@ -1,11 +1,31 @@
 // What has become of a call.
 
+import /scenario { Time }
+
 // A call has survived if it's completed. Each way of ending comes with its time.
 pub type Outcome =
   | not_started
   | in_progress
   // It reached the end of its duration, however badly it broke up.
-  | completed(Duration)
+  | completed(Time)
+  // It didn't fit in the budget when it was to start.
+  | blocked(Time)
+  // It was in progress, and no longer fit once traffic moved or a call of higher rank started.
+  | cut(Time)
+
+// When the call was stopped short of its duration, or none if it wasn't.
+pub fn Outcome.stopped_at(self) -> Time? {
+  match self {
+    :not_started | :in_progress | :completed(_) => none
+    :blocked(at) | :cut(at) => at
+  }
+}
 
 // How many of the scenario's calls have each outcome so far.
-pub data OutcomeReport { not_started: Int = 0, in_progress: Int = 0, completed: Int = 0 }
+pub data OutcomeReport {
+  not_started: Int = 0,
+  in_progress: Int = 0,
+  completed: Int = 0,
+  blocked: Int = 0,
+  cut: Int = 0,
+}
