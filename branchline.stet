@@ -290,7 +290,13 @@ fn Simulation.review_next_call(edit self) {
   if @switchboard.outcome(index) is not :in_progress { return }  // It was blocked or cut.
 
   end = @listeners[index].call.end()
-  if @clock == end { @switchboard.complete(index, @clock) } else { @reviews.add(end, index) }
+  if @clock == end {
+    @switchboard.complete(index, @clock)
+    return
+  }
+
+  next = earliest(end, @listeners[index].earliest_hang_up(@clock))
+  if next == @clock { @switchboard.hang_up(index, @clock) } else { @reviews.add(next, index) }
 }
 
 fn Simulation.plan_speech(edit self, index: Size, number: Size) {

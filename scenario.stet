@@ -74,6 +74,10 @@ pub data TrafficClass {
 // time, the burst plus the rate for that long.
 pub data Allowance { bits_per_second: Size, burst_bytes: Size }
 
+// A caller hangs up at the first moment when gaps cover `silence` of the window that ends then. The
+// silence can't be longer than the window.
+pub data Patience { silence: Interval, window: Interval }
+
 // A steady stream of speech, which is never sent again and never slows down.
 pub data Call {
   // A position in the scenario's classes.
@@ -92,6 +96,8 @@ pub data Call {
   jitter: Time = 0s,
   // Calls of higher rank have the first claim on a budget. It changes nothing in the queues.
   rank: Rank = 0,
+  // Without one, the caller never hangs up.
+  patience: Patience? = none,
 }
 
 pub fn Call.packet_count(self) -> Size {
@@ -159,6 +165,8 @@ pub type Problem =
   | packet_over_burst(Flow)
   // This call's jitter isn't less than its packet interval.
   | jitter_too_long(Flow)
+  // This call's patience has a silence that's longer than its window.
+  | silence_over_window(Flow)
 
 // Says what's wrong, in words for the person who wrote the scenario.
 export fn Problem.message(self) -> Text {
@@ -167,6 +175,7 @@ export fn Problem.message(self) -> Text {
     :unknown_class(flow) => "{flow.label()} has a class that isn't in the scenario"
     :packet_over_burst(flow) => "{flow.label()} has packets larger than the priority burst"
     :jitter_too_long(flow) => "{flow.label()} has a jitter that isn't less than its packet interval"
+    :silence_over_window(flow) => "{flow.label()} has a patience with more silence than its window"
   }
 }
 
@@ -181,6 +190,9 @@ pub spec fn Scenario.is_valid(self) -> Bool {
   @probing.timeout <= @probing.interval
     and every call in @calls { @can_carry(call.traffic_class, call.packet_bytes) }
     and every call in @calls { call.jitter < call.packet_interval }
+    and every call in @calls {
+      if call.patience is some(patience) { patience.silence <= patience.window }
+    }
     and every transfer in @transfers {
       @can_carry(transfer.traffic_class, min(transfer.bytes + 40, 1500))
     }
@@ -208,6 +220,11 @@ pub spec fn Scenario.has_problem(self, problem: Problem) -> Bool {
         and @calls.get(index) is some(call)
         and call.jitter >= call.packet_interval
     }
+    :silence_over_window(flow) => {
+      flow is :call(index)
+        and @calls.get(index)?.patience is some(patience)
+        and patience.silence > patience.window
+    }
   }
 }
 
@@ -229,6 +246,9 @@ pub fn Scenario.validate(self) {
   for index, call in @calls {
     @validate_flow(:call(index), call.traffic_class, call.packet_bytes)
     if call.jitter >= call.packet_interval { fail Problem.jitter_too_long(:call(index)) }
+    if call.patience is some(patience) and patience.silence > patience.window {
+      fail Problem.silence_over_window(:call(index))
+    }
   }
 
   for index, transfer in @transfers {

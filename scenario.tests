@@ -7,4 +7,6 @@ test "each problem has a message" {
     == "transfer 0 has packets larger than the priority burst"
   expect Problem.jitter_too_long(:call(1)).message()
     == "call 1 has a jitter that isn't less than its packet interval"
+  expect Problem.silence_over_window(:call(2)).message()
+    == "call 2 has a patience with more silence than its window"
 }

@@ -1,5 +1,7 @@
 // The far end of a call, which hears a gap wherever a packet isn't there in time to be played.
 
+part patience
+
 import ./outcome { Outcome }
 import /scenario { Call, Time }
 
@@ -25,6 +27,9 @@ pub type Listener {
   pub readonly call: Call,
   // The packets that came in time, in order. Runs keep a long call from needing much memory.
   heard: List<Run> = [],
+  // How much of the patience's window was silent, when that was last worked out.
+  recent_silence: Duration = 0s,
+  pub readonly weighed_at: Time = 0s,
 }
   claim are_in_order(@heard, 0)
 
@@ -103,7 +108,7 @@ pub spec fn Listener.is_described_by(self, report: CallReport, now: Time) -> Boo
 spec fn Listener.are_due(self, due: Int, now: Time, outcome: Outcome) -> Bool {
   0 <= due <= @call.packet_count() and every number in 0..@call.packet_count() {
     played_at = @call.played_at(number)
-    is_too_late = outcome is :blocked(at) | :cut(at) and at <= played_at
+    is_too_late = outcome is :blocked(at) | :cut(at) | :hung_up(at) and at <= played_at
     (number < due) == (played_at <= now and not is_too_late)
   }
 }

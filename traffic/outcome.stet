@@ -12,12 +12,14 @@ pub type Outcome =
   | blocked(Time)
   // It was in progress, and no longer fit once traffic moved or a call of higher rank started.
   | cut(Time)
+  // Its caller's patience ran out.
+  | hung_up(Time)
 
 // When the call was stopped short of its duration, or none if it wasn't.
 pub fn Outcome.stopped_at(self) -> Time? {
   match self {
     :not_started | :in_progress | :completed(_) => none
-    :blocked(at) | :cut(at) => at
+    :blocked(at) | :cut(at) | :hung_up(at) => at
   }
 }
 
@@ -28,4 +30,5 @@ pub data OutcomeReport {
   completed: Int = 0,
   blocked: Int = 0,
   cut: Int = 0,
+  hung_up: Int = 0,
 }

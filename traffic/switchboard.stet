@@ -45,6 +45,12 @@ pub fn Switchboard.complete(edit self, position: Size, now: Time) {
   @free_room(position, :completed(now))
 }
 
+pub fn Switchboard.hang_up(edit self, position: Size, now: Time) {
+  require @outcome(position) is :in_progress
+
+  @free_room(position, :hung_up(now))
+}
+
 pub fn Switchboard.fits(self, link: LinkName, more: Size = 0) -> Bool {
   budget = (if link is :main { @main_budget } else { @standby_budget }) else return true
   @load + more <= budget
@@ -94,6 +100,7 @@ pub fn Switchboard.report(self) -> OutcomeReport {
       :completed(_) => report.completed += 1
       :blocked(_) => report.blocked += 1
       :cut(_) => report.cut += 1
+      :hung_up(_) => report.hung_up += 1
     }
   }
 
