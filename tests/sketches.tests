@@ -79,7 +79,7 @@ const playouts: [Time; 10] = [100ms, 60ms, 150ms, 20ms, 40ms, 77_777us, 300ms, 1
 
 // Generated digits are often equal, so the index spreads the flows over the classes, and makes the
 // calls differ.
-fn CallSketch.call(self, index: Size) -> Call {
+pub fn CallSketch.call(self, index: Size) -> Call {
   interval = intervals[(@interval + index) % 10]
 
   // Many have no jitter, or almost none, so that times still coincide.
