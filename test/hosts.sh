@@ -27,3 +27,6 @@ test "$(grep -cE '^   [0-5] .* (1[7-9]|2[0-2])\.[0-9]{2}s$' dist/crowded.txt)" =
 
 compile busy_day
 dist/busy_day
+
+compile short_calls
+dist/short_calls

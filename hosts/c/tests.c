@@ -175,12 +175,82 @@ static void test_a_standby_allowance_counts_only_if_it_is_given(void) {
   assert(made.failed.kind == branchline_Problem_packet_over_burst);
 }
 
+static branchline_Outcome outcome_of(const branchline_Simulation *simulation, int index) {
+  branchline_CallReport report = branchline_Simulation_call_report(simulation, index).value;
+  branchline_Outcome outcome = report.outcome;
+  branchline_drop_CallReport(&report);
+  return outcome;
+}
+
+static void test_each_way_that_a_call_ends(void) {
+  branchline_Outage outage = {.start = 10 * SECONDS, .duration = 20 * SECONDS};
+  branchline_Call calls[] = {minute_call, minute_call, minute_call, minute_call};
+  calls[0].patience.is_some = true;
+  calls[0].patience.value = (branchline_Patience){.silence = 1 * SECONDS, .window = 10 * SECONDS};
+  calls[2].rank = 1;
+  calls[3].start = 20 * SECONDS;
+  branchline_Scenario scenario = office;
+  scenario.main.outages = (branchline_OutageList){.data = &outage, .size = 1};
+  scenario.standby.call_budget = (branchline_IntOrNone){.is_some = true, .value = 80000};
+  scenario.calls = (branchline_CallList){.data = calls, .size = 4};
+  branchline_Simulation simulation = start(&scenario);
+
+  branchline_Simulation_run_until(&simulation, 5 * SECONDS);
+  branchline_OutcomeReport counts = branchline_Simulation_outcome_report(&simulation);
+  assert(counts.in_progress == 3 && counts.not_started == 1);
+
+  branchline_Simulation_run_until(&simulation, 120 * SECONDS);
+  branchline_Outcome outcome = outcome_of(&simulation, 0);
+  assert(outcome.kind == branchline_Outcome_hung_up && outcome.hung_up == 11150 * MS);
+  outcome = outcome_of(&simulation, 1);
+  assert(outcome.kind == branchline_Outcome_cut && outcome.cut == 11500 * MS);
+  outcome = outcome_of(&simulation, 2);
+  assert(outcome.kind == branchline_Outcome_completed && outcome.completed == 60 * SECONDS);
+  outcome = outcome_of(&simulation, 3);
+  assert(outcome.kind == branchline_Outcome_blocked && outcome.blocked == 20 * SECONDS);
+  branchline_drop_Simulation(&simulation);
+}
+
+static void test_a_patience_counts_only_if_it_is_given(void) {
+  branchline_Call calls[] = {minute_call, minute_call};
+  calls[1].patience.value = (branchline_Patience){.silence = 2, .window = 1};
+  branchline_Scenario scenario = office;
+  scenario.calls = (branchline_CallList){.data = calls, .size = 2};
+  branchline_Simulation simulation = start(&scenario);
+  branchline_drop_Simulation(&simulation);
+
+  calls[1].patience.is_some = true;
+  branchline_SimulationOrProblem made = branchline_Simulation_new(&scenario);
+  assert(made.kind == branchline_SimulationOrProblem_failed);
+  assert(made.failed.kind == branchline_Problem_silence_over_window);
+  assert(made.failed.silence_over_window.call == 1);
+}
+
+static void expect_out_of_range(const branchline_Scenario *scenario, const char *type_name) {
+  int status = branchline_TRY(NULL, branchline_Simulation_new(scenario));
+  assert(status == branchline_PANICKED);
+  assert(strstr(branchline_stopped(), type_name));
+}
+
 static void test_a_number_out_of_range_stops_the_call(void) {
   branchline_Scenario scenario = office;
   scenario.standby.bits_per_second = 0;
-  int status = branchline_TRY(NULL, branchline_Simulation_new(&scenario));
-  assert(status == branchline_PANICKED);
-  assert(strstr(branchline_stopped(), "LinkSpeed"));
+  expect_out_of_range(&scenario, "LinkSpeed");
+
+  scenario = office;
+  scenario.main.call_budget = (branchline_IntOrNone){.is_some = true, .value = -1};
+  expect_out_of_range(&scenario, "CallBudget");
+
+  branchline_Call call = minute_call;
+  call.rank = -1;
+  scenario = office;
+  scenario.calls = (branchline_CallList){.data = &call, .size = 1};
+  expect_out_of_range(&scenario, "Rank");
+
+  call = minute_call;
+  call.patience.is_some = true;
+  call.patience.value = (branchline_Patience){.silence = 0, .window = 1 * SECONDS};
+  expect_out_of_range(&scenario, "Interval");
 }
 
 int main(void) {
@@ -191,6 +261,8 @@ int main(void) {
   test_a_jitter_of_a_whole_interval_is_refused();
   test_the_seed_decides_how_late_a_phone_is();
   test_a_standby_allowance_counts_only_if_it_is_given();
+  test_each_way_that_a_call_ends();
+  test_a_patience_counts_only_if_it_is_given();
   test_a_number_out_of_range_stops_the_call();
   puts("The C tests passed.");
 }
