@@ -19,11 +19,19 @@ dist/fallback > dist/fallback.txt
 grep -qx 'At 31.20s traffic moved to the standby link.' dist/fallback.txt
 grep -qx 'At 79.52s traffic moved to the main link.' dist/fallback.txt
 grep -q '^60 of 60 teller requests finished' dist/fallback.txt
-grep -qx '   0      1    1.20s    1.20s' dist/fallback.txt
+grep -qx '   0      1    1.20s    1.20s  completed at 120.00s' dist/fallback.txt
+grep -qx '4 of 4 calls survived: 0 blocked, 0 cut, 0 hung up.' dist/fallback.txt
 
-# Six calls on an allowance for five each lose about a sixth of their 120s, thanks to their jitter.
+# Six calls on an allowance for five each lose about a sixth of the first 30s, thanks to their
+# jitter, and then 1.2s to the outage. The standby link's budget cuts one, and the rest are clear.
 dist/fallback 1000 6 > dist/crowded.txt
-test "$(grep -cE '^   [0-5] .* (1[7-9]|2[0-2])\.[0-9]{2}s$' dist/crowded.txt)" = 6
+test "$(grep -cE '^   [0-5] .* (5\.[5-9]|6\.[0-7])[0-9]s  (completed|cut) ' dist/crowded.txt)" = 6
+grep -q '^   5 .*  cut at 31.20s$' dist/crowded.txt
+grep -qx '5 of 6 calls survived: 0 blocked, 1 cut, 0 hung up.' dist/crowded.txt
+
+# The main link has no budget, so twelve calls break up until most of the callers hang up.
+dist/fallback 1000 12 > dist/overloaded.txt
+grep -qx '4 of 12 calls survived: 0 blocked, 0 cut, 8 hung up.' dist/overloaded.txt
 
 compile busy_day
 dist/busy_day

@@ -13,6 +13,7 @@
 #define SECONDS (1000 * MS)
 #define STUDY (120 * SECONDS)
 #define STEP (10 * SECONDS)
+#define ALLOWANCE 400000
 
 enum { VOICE, TELLER, BACKUP, CLASS_COUNT };
 static const char *const class_names[] = {"voice", "teller", "backup"};
@@ -52,6 +53,7 @@ static branchline_Simulation start(int64_t standby_bits_per_second, int call_cou
       .traffic_class = VOICE, .start = 20 * MS * i / call_count, .duration = STUDY,
       .packet_bytes = 200, .packet_interval = 20 * MS, .playout_delay = 150 * MS,
       .jitter = 20 * MS - 1,
+      .patience = {.is_some = true, .value = {.silence = 3 * SECONDS, .window = 10 * SECONDS}},
     };
   }
 
@@ -63,13 +65,19 @@ static branchline_Simulation start(int64_t standby_bits_per_second, int call_cou
   }
   transfers[REQUEST_COUNT] = (branchline_Transfer){.traffic_class = BACKUP, .bytes = 150000000};
 
+  // The standby link's budget is within the allowance, and leaves a fifth of the link for the
+  // tellers. The main link has none, so it admits every call.
+  int64_t budget = standby_bits_per_second * 4 / 5;
+  if (budget > ALLOWANCE) budget = ALLOWANCE;
+
   branchline_Scenario scenario = {
     .main = {.bits_per_second = 20000000, .delay = 8 * MS, .outages = {.data = outages, .size = 2}},
-    .standby = {.bits_per_second = standby_bits_per_second, .delay = 45 * MS},
+    .standby = {.bits_per_second = standby_bits_per_second, .delay = 45 * MS,
+                .call_budget = {.is_some = true, .value = budget}},
     .probing = {.interval = 500 * MS, .timeout = 200 * MS,
                 .failures_to_leave = 3, .successes_to_return = 10},
     .classes = {.data = classes, .size = CLASS_COUNT},
-    .priority_allowance = {.bits_per_second = 400000, .burst_bytes = 4000},
+    .priority_allowance = {.bits_per_second = ALLOWANCE, .burst_bytes = 4000},
     .calls = {.data = calls, .size = (size_t)call_count},
     .transfers = {.data = transfers, .size = REQUEST_COUNT + 1},
   };
@@ -149,14 +157,42 @@ static void print_transfers(const branchline_Simulation *simulation) {
   printf(", and resent %" PRId64 " packets.\n", backup.packets_resent);
 }
 
+static void print_outcome(branchline_Outcome outcome) {
+  switch (outcome.kind) {
+  case branchline_Outcome_not_started:
+    puts("not started");
+    break;
+  case branchline_Outcome_in_progress:
+    puts("in progress");
+    break;
+  case branchline_Outcome_completed:
+    printf("completed at %.2fs\n", seconds(outcome.completed));
+    break;
+  case branchline_Outcome_blocked:
+    printf("blocked at %.2fs\n", seconds(outcome.blocked));
+    break;
+  case branchline_Outcome_cut:
+    printf("cut at %.2fs\n", seconds(outcome.cut));
+    break;
+  case branchline_Outcome_hung_up:
+    printf("hung up at %.2fs\n", seconds(outcome.hung_up));
+    break;
+  }
+}
+
 static void print_calls(const branchline_Simulation *simulation, int call_count) {
-  puts("\nCall   Gaps  Longest  Silence");
+  puts("\nCall   Gaps  Longest  Silence  Outcome");
   for (int i = 0; i < call_count; i++) {
     branchline_CallReport report = branchline_Simulation_call_report(simulation, i).value;
-    printf("%4d%7zu%8.2fs%8.2fs\n", i, report.gaps.size, seconds(report.longest_gap),
+    printf("%4d%7zu%8.2fs%8.2fs  ", i, report.gaps.size, seconds(report.longest_gap),
            seconds(report.silence));
+    print_outcome(report.outcome);
     branchline_drop_CallReport(&report);
   }
+
+  branchline_OutcomeReport counts = branchline_Simulation_outcome_report(simulation);
+  printf("\n%" PRId64 " of %d calls survived: %" PRId64 " blocked, %" PRId64 " cut, %" PRId64
+         " hung up.\n", counts.completed, call_count, counts.blocked, counts.cut, counts.hung_up);
 }
 
 static _Noreturn void usage(void) {
