@@ -14,7 +14,7 @@ import ./traffic/outcome { OutcomeReport }
 import ./traffic/phone
 import ./traffic/segments
 import ./traffic/sender { Ack }
-import ./traffic/switchboard { Switchboard }
+import ./traffic/switchboard { Place, Switchboard, total_need }
 
 pub data ClassReport {
   packets: PacketCounts,
@@ -55,6 +55,14 @@ pub type Simulation {
   claim @prober.plan.main == @scenario.main and @prober.plan.probing == @scenario.probing
   claim @seed == @scenario.seed
   claim @listeners.size == @scenario.calls.size and @connections.size == @scenario.transfers.size
+  claim @switchboard.main_budget == @scenario.main.call_budget
+    and @switchboard.standby_budget == @scenario.standby.call_budget
+  claim @switchboard.bookings.size == @scenario.calls.size
+  claim every position, booking in @switchboard.bookings {
+    call = @scenario.calls[position]
+    booking.need == call.need()
+      and booking.place == Place { rank: call.rank, start: call.start, position }
+  }
   claim @line.latest() <= @clock and @prober.has_reached(@clock)
   // Each packet has gone by the link that the runs of probes had chosen at that moment.
   claim every event in @history() {
@@ -77,6 +85,13 @@ pub type Simulation {
     listener.call == @scenario.calls[index] and every number: Size {
       listener.has_heard(number)
         == has_arrived(@history(), :call(index), number, listener.call.played_at(number))
+    }
+  }
+  // Once a call has ended, its outcome never changes.
+  claim every method {
+    every index, booking in old @switchboard.bookings {
+      booking.outcome is :not_started | :in_progress
+        or @switchboard.outcome(index) == booking.outcome
     }
   }
   // A transfer has received just the segments that were delivered.
@@ -155,13 +170,20 @@ export fn Simulation.watch_until(edit self, end: Time, watch: fn(PacketEvent)) {
   proof is_up_to_date(@prober, @clock)
 }
 
-// Traffic has moved just when the scenario's runs of probes say so, and no packet is left waiting
-// for a line that's free.
+// Traffic has moved just when the scenario's runs of probes say so, no packet is left waiting for
+// a line that's free, and the calls fit.
 pub spec fn Simulation.has_run_until(self, end: Time) -> Bool {
   @now() == end
     and @active_link() == @prober.plan.link_at(end)
     and @switches() == @prober.plan.switches_by(end)
     and not @line.idles_before(end + 1us)
+    and @keeps_to_budget()
+}
+
+// Whether the calls in progress need no more than the budget of the link in use.
+pub spec fn Simulation.keeps_to_budget(self) -> Bool {
+  link = if @active_link() is :main { @scenario.main } else { @scenario.standby }
+  if link.call_budget is some(budget) { total_need(@switchboard.bookings) <= budget }
 }
 
 export fn Simulation.now(self) -> Duration { @clock }
@@ -187,12 +209,17 @@ export fn Simulation.class_report(self, index: Size) -> ClassReport? {
 export fn Simulation.call_report(self, index: Size) -> CallReport? {
   claim (result is none) == (index >= @scenario.calls.size)
   claim if result is some(report) { @listeners[index].is_described_by(report, @clock) }
+  claim if result is some(report) { report.outcome == @switchboard.outcome(index) }
 
   (try @listeners.get(index)).report(@clock, @switchboard.outcome(index))
 }
 
 // Counts the scenario's calls by their outcomes so far.
-export fn Simulation.outcome_report(self) -> OutcomeReport { @switchboard.report() }
+export fn Simulation.outcome_report(self) -> OutcomeReport {
+  claim result.counts(@switchboard.bookings.map(booking => booking.outcome))
+
+  @switchboard.report()
+}
 
 // Returns none if there's no such transfer.
 export fn Simulation.transfer_report(self, index: Size) -> TransferReport? {
@@ -222,6 +249,9 @@ fn Simulation.step(edit self, end: Time) -> Bool {
   // Time never passes while a packet waits and the line is free.
   claim if @clock > old @clock { not (old @line).idles_before(@clock) }
   claim if not result and end >= @clock { not @line.idles_before(end + 1us) }
+
+  // Nor does it pass while the calls are over the budget.
+  claim if @clock > old @clock or (not result and end >= @clock) { (old self).keeps_to_budget() }
 
   landing = @line.next_landing()
   review_at = earliest(@prober.probe.known_at, @reviews.next_time())
@@ -257,6 +287,9 @@ fn Simulation.step(edit self, end: Time) -> Bool {
 }
 
 fn Simulation.handle(edit self, event: Event) {
+  // No phone speaks until the budget has been applied.
+  proved require @keeps_to_budget()
+
   match event {
     :call_speaks(index, number) => @speak(index, number)
     :transfer_starts(index) => @fill_window(index)

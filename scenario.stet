@@ -108,6 +108,9 @@ pub fn Call.packet_count(self) -> Size {
 
 // How much of a budget it takes, in bits a second.
 pub fn Call.need(self) -> Size {
+  spec interval = @packet_interval.micros()
+  claim (result - 1) * interval < @packet_bytes * 8_000_000 <= result * interval
+
   (@packet_bytes * 8 * 1s.micros()).ceil_div(@packet_interval.micros())
 }
 

@@ -32,3 +32,12 @@ pub data OutcomeReport {
   cut: Int = 0,
   hung_up: Int = 0,
 }
+
+pub spec fn OutcomeReport.counts(self, outcomes: [Outcome]) -> Bool {
+  @not_started == outcomes.count(outcome => outcome is :not_started)
+    and @in_progress == outcomes.count(outcome => outcome is :in_progress)
+    and @completed == outcomes.count(outcome => outcome is :completed(_))
+    and @blocked == outcomes.count(outcome => outcome is :blocked(_))
+    and @cut == outcomes.count(outcome => outcome is :cut(_))
+    and @hung_up == outcomes.count(outcome => outcome is :hung_up(_))
+}

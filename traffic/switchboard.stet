@@ -9,14 +9,60 @@ pub data Place { rank: Rank, start: Time, position: Size }
 pub data Booking { place: Place, need: Size, outcome: Outcome = :not_started }
 
 pub type Switchboard {
-  main_budget: CallBudget?,
-  standby_budget: CallBudget?,
+  pub readonly main_budget: CallBudget?,
+  pub readonly standby_budget: CallBudget?,
   // One for each call, by its position in the scenario.
   pub readonly bookings: List<Booking>,
   // What the calls in progress need, in bits a second.
   load: Int = 0,
   // The calls in progress, with the last in order on top. One that ends stays until it's popped.
   places: Heap<Place> = Heap(),
+}
+  claim every position, booking in @bookings { booking.place.position == position }
+  claim @load == total_need(@bookings)
+  claim is_heap(@places.items(), is_behind)
+  claim every place in @places.items() { @bookings.get(place.position)?.place == place }
+  claim every booking in @bookings {
+    if booking.outcome is :in_progress { @places.items().has(booking.place) }
+  }
+
+// What the calls in progress need.
+pub spec fn total_need(bookings: [Booking]) -> Int {
+  bookings.sum(booking => if booking.outcome is :in_progress { booking.need } else { 0 })
+}
+
+// What the calls in progress need, of those ahead of that place.
+pub spec fn need_ahead(bookings: [Booking], place: Place) -> Int {
+  bookings.sum(booking => {
+    if booking.outcome is :in_progress and is_ahead(booking.place, place) {
+      booking.need
+    } else {
+      0
+    }
+  })
+}
+
+pub spec fn is_ahead(a: Place, b: Place) -> Bool {
+  if a.rank != b.rank { return a.rank > b.rank }
+  if a.start != b.start { a.start < b.start } else { a.position < b.position }
+}
+
+pub spec fn Switchboard.allows(self, link: LinkName, need: Int) -> Bool {
+  if (if link is :main { @main_budget } else { @standby_budget }) is some(budget) { need <= budget }
+}
+
+// Whether it's as it was before, except that this call has this outcome.
+pub spec fn Switchboard.has_set(
+  self,
+  before: Switchboard,
+  position: Size,
+  outcome: Outcome,
+) -> Bool {
+  position < before.bookings.size
+    and @main_budget == before.main_budget
+    and @standby_budget == before.standby_budget
+    and @bookings
+      == before.bookings.with_item_at(position, Booking { ..before.bookings[position], outcome })
 }
 
 pub fn Switchboard.new(scenario: Scenario) -> Switchboard {
@@ -36,11 +82,15 @@ pub fn Switchboard.outcome(self, position: Size) -> Outcome { @bookings[position
 pub fn Switchboard.start(edit self, position: Size) {
   require @outcome(position) is :not_started
 
+  claim @has_set(old self, position, :in_progress)
+
   @take_room(position)
 }
 
 pub fn Switchboard.complete(edit self, position: Size, now: Time) {
   require @outcome(position) is :in_progress
+
+  claim @has_set(old self, position, :completed(now))
 
   @free_room(position, :completed(now))
 }
@@ -48,10 +98,14 @@ pub fn Switchboard.complete(edit self, position: Size, now: Time) {
 pub fn Switchboard.hang_up(edit self, position: Size, now: Time) {
   require @outcome(position) is :in_progress
 
+  claim @has_set(old self, position, :hung_up(now))
+
   @free_room(position, :hung_up(now))
 }
 
 pub fn Switchboard.fits(self, link: LinkName, more: Size = 0) -> Bool {
+  claim result == @allows(link, total_need(@bookings) + more)
+
   budget = (if link is :main { @main_budget } else { @standby_budget }) else return true
   @load + more <= budget
 }
@@ -59,21 +113,105 @@ pub fn Switchboard.fits(self, link: LinkName, more: Size = 0) -> Bool {
 // Takes the calls in order, and keeps each that fits beside those kept so far. That keeps all up
 // to the first that doesn't fit, so this works from the back, and never looks at those.
 pub fn Switchboard.apply_budget(edit self, link: LinkName, now: Time) {
-  var set_aside = List<Place>()
-  while not @fits(link) {
-    place = @places.pop(is_behind) else panic("some call is using the budget")
-    if @outcome(place.position) is :in_progress {
-      @free_room(place.position, if place.start == now { :blocked(now) } else { :cut(now) })
-      set_aside.push(place)
+  claim @main_budget == old @main_budget and @standby_budget == old @standby_budget
+  claim only_turns_away(old @bookings, @bookings, now)
+
+  // The calls that are kept fit, and none is turned away that would fit beside those ahead of it.
+  claim @allows(link, total_need(@bookings))
+  claim every position, booking in @bookings {
+    if booking.outcome != (old @bookings)[position].outcome {
+      not @allows(link, need_ahead(@bookings, booking.place) + booking.need)
     }
   }
 
-  for place in reverse set_aside {
+  spec before = self
+  var set_aside = List<Place>()
+  while not @fits(link) {
+    invariant @main_budget == before.main_budget and @standby_budget == before.standby_budget
+    invariant only_turns_away(before.bookings, @bookings, now)
+    invariant every place in set_aside {
+      @bookings.get(place.position)?.place == place
+        and before.bookings[place.position].outcome is :in_progress
+    }
+
+    invariant every position, booking in @bookings {
+      if booking.outcome != before.bookings[position].outcome { set_aside.has(booking.place) }
+    }
+
+    invariant every index, place in set_aside {
+      every earlier in 0..index { is_ahead(place, set_aside[earlier]) }
+    }
+
+    invariant every place in set_aside { are_all_ahead(@bookings, place) }
+
+    place = @free_last(now) else continue
+    set_aside.push(place)
+  }
+
+  for index, place in reverse set_aside {
+    invariant @main_budget == before.main_budget and @standby_budget == before.standby_budget
+    invariant only_turns_away(before.bookings, @bookings, now)
+    invariant @allows(link, total_need(@bookings))
+    invariant every waiting in set_aside[..index] { are_all_ahead(@bookings, waiting) }
+    invariant every position, booking in @bookings {
+      if booking.outcome != before.bookings[position].outcome {
+        set_aside[..index].has(booking.place)
+          or (not @allows(link, need_ahead(@bookings, booking.place) + booking.need))
+      }
+    }
+
+    spec kept = @bookings
+    prove need_ahead(kept, place) == total_need(kept)
     if @fits(link, @bookings[place.position].need) { @take_room(place.position) }
+    prove every booking in @bookings {
+      need_ahead(kept, booking.place) <= need_ahead(@bookings, booking.place)
+    }
   }
 }
 
+// Whether nothing has changed, except that some calls in progress have been blocked or cut.
+pub spec fn only_turns_away(before: [Booking], after: [Booking], now: Time) -> Bool {
+  after.size == before.size and every position, booking in before {
+    refusal: Outcome = if booking.place.start == now { :blocked(now) } else { :cut(now) }
+    after[position] == booking
+      or (booking.outcome is :in_progress
+        and after[position] == Booking { ..booking, outcome: refusal })
+  }
+}
+
+spec fn are_all_ahead(bookings: [Booking], place: Place) -> Bool {
+  every booking in bookings {
+    if booking.outcome is :in_progress { is_ahead(booking.place, place) }
+  }
+}
+
+// Pops the last place. If its call is in progress, this blocks or cuts it, and returns the place.
+fn Switchboard.free_last(edit self, now: Time) -> Place? {
+  claim match result {
+    none => @bookings == old @bookings
+      and @main_budget == old @main_budget
+      and @standby_budget == old @standby_budget
+    some(place) => {
+      @has_set(old self, place.position, if place.start == now { :blocked(now) } else { :cut(now) })
+        and (old @bookings)[place.position].place == place
+        and (old @bookings)[place.position].outcome is :in_progress
+        and are_all_ahead(@bookings, place)
+    }
+  }
+
+  place = @places.pop(is_behind) else panic("some call is using the budget")
+  edit booking = @bookings[place.position]
+  if booking.outcome is not :in_progress { return none }
+  booking.outcome = if place.start == now { :blocked(now) } else { :cut(now) }
+  @load -= booking.need
+  place
+}
+
 fn Switchboard.take_room(edit self, position: Size) {
+  proved require @bookings.get(position)?.outcome != :in_progress
+
+  claim @has_set(old self, position, :in_progress)
+
   edit booking = @bookings[position]
   booking.outcome = :in_progress
   @load += booking.need
@@ -81,6 +219,10 @@ fn Switchboard.take_room(edit self, position: Size) {
 }
 
 fn Switchboard.free_room(edit self, position: Size, outcome: Outcome) {
+  proved require @bookings.get(position)?.outcome == :in_progress and outcome != :in_progress
+
+  claim @has_set(old self, position, outcome)
+
   edit booking = @bookings[position]
   booking.outcome = outcome
   @load -= booking.need
@@ -92,6 +234,8 @@ fn is_behind(a: Place, b: Place) -> Bool {
 }
 
 pub fn Switchboard.report(self) -> OutcomeReport {
+  claim result.counts(@bookings.map(booking => booking.outcome))
+
   var report = OutcomeReport {}
   for booking in @bookings {
     match booking.outcome {
