@@ -94,6 +94,7 @@ pub type Simulation {
         or @switchboard.outcome(index) == booking.outcome
     }
   }
+  claim every listener in @listeners { listener.weighed_at <= @clock }
   // A transfer has received just the segments that were delivered.
   claim every index, connection in @connections {
     connection.transfer == @scenario.transfers[index] and every segment: Size {

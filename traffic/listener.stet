@@ -1,9 +1,9 @@
 // The far end of a call, which hears a gap wherever a packet isn't there in time to be played.
 
-part patience
+part patience, proofs/patience
 
 import ./outcome { Outcome }
-import /scenario { Call, Time }
+import /scenario { Call, Time, max_time }
 
 // A stretch of silence. Its start is when the first missing packet should have been played.
 pub data Gap { start: Duration, duration: Duration }
@@ -32,6 +32,10 @@ pub type Listener {
   pub readonly weighed_at: Time = 0s,
 }
   claim are_in_order(@heard, 0)
+  claim if @call.patience is some(patience) {
+    @recent_silence.micros()
+      == @silence_in(@weighed_at.micros() - patience.window.micros(), @weighed_at.micros())
+  }
 
 // Whether no run is empty, and each begins at least `space` after those before it end.
 spec fn are_in_order(runs: [Run], space: Int) -> Bool {
@@ -48,16 +52,28 @@ pub spec fn Listener.has_heard(self, number: Int) -> Bool { covers(@heard, numbe
 
 pub fn Listener.new(call: Call) -> Listener {
   claim result.call == call and every number: Size { not result.has_heard(number) }
+  claim result.weighed_at == 0s and result.is_patient_before(call.start + 1us)
 
   Listener { call }
 }
 
 // Packets can come in any order, as they do when traffic moves to a quicker link.
 pub fn Listener.receive(edit self, number: Size, now: Time) {
-  claim @call == old @call
+  proved require @weighed_at <= now
+
+  claim @call == old @call and @weighed_at == old @weighed_at
   claim every other: Size {
     @has_heard(other)
       == ((old self).has_heard(other) or (other == number and now <= @call.played_at(number)))
+  }
+
+  // A packet can't make a caller hang up, or change whether one already should have.
+  claim every moment: Int {
+    if @is_fed_up_at(moment) { (old self).is_fed_up_at(moment) }
+  }
+
+  claim every moment: Int {
+    if moment <= now.micros() and (old self).is_fed_up_at(moment) { @is_fed_up_at(moment) }
   }
 
   if now > @call.played_at(number) { return }
@@ -98,7 +114,7 @@ pub spec fn Listener.is_described_by(self, report: CallReport, now: Time) -> Boo
   @are_due(report.packets_due, now, report.outcome)
     and report.packets_missed == @count_missed(report.packets_due)
     and every moment: Duration {
-      report.is_silent_at(moment) == @is_silent_at(moment, report.packets_due)
+      report.is_silent_at(moment) == @is_silent_at(moment.micros(), report.packets_due)
     }
     and report.has_separate_gaps()
     and report.totals_its_gaps(@call)
@@ -117,9 +133,9 @@ spec fn Listener.count_missed(self, due: Int) -> Int {
   range_list(0, due).count(number => not @has_heard(number))
 }
 
-// Whether the packet that should be playing at that moment is due, and wasn't heard.
-spec fn Listener.is_silent_at(self, moment: Duration, due: Int) -> Bool {
-  elapsed = moment.micros() - @call.start.micros() - @call.playout_delay.micros()
+// Whether the packet that should be playing in that microsecond is due, and wasn't heard.
+spec fn Listener.is_silent_at(self, moment: Int, due: Int) -> Bool {
+  elapsed = moment - @call.start.micros() - @call.playout_delay.micros()
   number = elapsed / @call.packet_interval.micros()
   elapsed >= 0 and number < due and not @has_heard(number)
 }

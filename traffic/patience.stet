@@ -5,17 +5,43 @@ part of listener
 // From some moment up to `end`, the caller hears just speech or just silence.
 data Stretch { is_silent: Bool, end: Duration }
 
+// How many of the microseconds from `first` up to `end` are silent, if no more packets come.
+spec fn Listener.silence_in(self, first: Int, end: Int) -> Int {
+  range_list(first, end).count(moment => @is_silent_at(moment, @call.packet_count()))
+}
+
+pub spec fn Listener.is_fed_up_at(self, moment: Int) -> Bool {
+  @call.patience is some(patience)
+    and @silence_in(moment - patience.window.micros(), moment) >= patience.silence.micros()
+}
+
+pub spec fn Listener.is_patient_before(self, time: Duration) -> Bool {
+  every moment: Int {
+    if moment < time.micros() { not @is_fed_up_at(moment) }
+  }
+}
+
 // Returns `now` if the caller's patience has run out. Otherwise it returns a later time before
 // which it can't, whatever arrives, or none for a call that has no patience.
 pub fn Listener.earliest_hang_up(edit self, now: Time) -> Duration? {
   require @weighed_at <= now < @call.end()
 
+  claim @call == old @call and @heard == old @heard and @weighed_at <= now
+  claim (result is none) == (@call.patience is none)
+  claim if result is some(at) { at >= now and (at == now) == @is_fed_up_at(now.micros()) }
+  claim if result is some(at) {
+    every moment in now.micros()..at.micros() { not @is_fed_up_at(moment) }
+  }
+
   patience = try @call.patience
   window_start = now - patience.window
   entered = @silence_between(@weighed_at, now)
   left = @silence_between(@weighed_at - patience.window, window_start)
+  spec before = self
+  proof window_slides(self, patience.window.micros(), @weighed_at.micros(), now.micros())
   @recent_silence += entered - left
   @weighed_at = now
+  proof hear_the_same(before, self)
   if @recent_silence >= patience.silence { return now }
 
   // The silence in the window can't grow while speech enters it, or while silence leaves it.
@@ -24,12 +50,27 @@ pub fn Listener.earliest_hang_up(edit self, now: Time) -> Duration? {
   var grows_from: Duration = now
   if not entering.is_silent { grows_from = entering.end }
   if leaving.is_silent { grows_from = max(grows_from, leaving.end + patience.window) }
+  prove every later: Int {
+    if now.micros() <= later {
+      @silence_in(later - patience.window.micros(), later)
+        <= @recent_silence.micros() + max(later - grows_from.micros(), 0)
+    }
+  } by {
+    grows_slowly(self, patience.window.micros(), now.micros(), grows_from.micros(), later)
+  }
+
   grows_from + (patience.silence - @recent_silence)
 }
 
 fn Listener.silence_between(self, first: Duration, end: Duration) -> Duration {
+  proved require -max_time <= first <= end <= max_time and end < @call.end()
+
+  claim result.micros() == @silence_in(first.micros(), end.micros())
+
   var silence = 0s, at = first
   while at < end {
+    invariant first <= at <= end and silence.micros() == @silence_in(first.micros(), at.micros())
+
     stretch = @stretch_from(at)
     next = min(stretch.end, end)
     if stretch.is_silent { silence += next - at }
@@ -41,6 +82,13 @@ fn Listener.silence_between(self, first: Duration, end: Duration) -> Duration {
 
 // A packet that hasn't come counts as silence, even if it still could.
 fn Listener.stretch_from(self, moment: Duration) -> Stretch {
+  proved require moment < @call.end()
+
+  claim moment < result.end
+  claim every other in moment.micros()..result.end.micros() {
+    @is_silent_at(other, @call.packet_count()) == result.is_silent
+  }
+
   if moment < @call.played_at(0) { return Stretch { is_silent: false, end: @call.played_at(0) } }
 
   number = (moment - @call.played_at(0)) / @call.packet_interval
