@@ -7,9 +7,9 @@ import ./network/journal { PacketEvent }
 import ./network/line { Line, PacketCounts }
 import ./network/packet { Packet }
 import ./network/prober { Prober, Switch, is_up_to_date }
-import ./scenario { LinkName, Problem, Scenario, Seed, Time, max_time }
+import ./scenario { Call, LinkName, Problem, Scenario, Seed, Time, max_time }
 import ./traffic/connection { Connection, TransferReport }
-import ./traffic/listener { CallReport, Listener }
+import ./traffic/listener { CallReport, Listener, gaps_explain_outcome }
 import ./traffic/outcome { OutcomeReport }
 import ./traffic/phone
 import ./traffic/segments
@@ -95,6 +95,22 @@ pub type Simulation {
     }
   }
   claim every listener in @listeners { listener.weighed_at <= @clock }
+  // Calls start, complete and hang up on time. One that hasn't ended has a review before it can.
+  claim @reviews.has_nothing_before(@clock)
+  claim every index, listener in @listeners {
+    outcome = @switchboard.bookings[index].outcome
+    listener.bears_out(outcome, @clock)
+      and if outcome is :not_started | :in_progress {
+        any at: Duration { @reviews.has(at, index) and listener.bears_out(outcome, at) }
+      }
+  }
+  claim every at: Duration {
+    every index: Size {
+      if @reviews.has(at, index) {
+        index < @listeners.size and @listeners[index].call.start <= at
+      }
+    }
+  }
   // A transfer has received just the segments that were delivered.
   claim every index, connection in @connections {
     connection.transfer == @scenario.transfers[index] and every segment: Size {
@@ -124,7 +140,7 @@ export fn Simulation.new(scenario: Scenario) -> Simulation fails Problem {
   var simulation = Simulation {
     agenda: Agenda.new(),
     alarms: Agenda.new(),
-    reviews: Agenda.new(),
+    reviews: first_reviews(scenario.calls),
     prober: Prober(scenario.probing, line.wire(:main)),
     line,
     seed: scenario.seed,
@@ -135,16 +151,33 @@ export fn Simulation.new(scenario: Scenario) -> Simulation fails Problem {
     scenario: proof_only(scenario),
   }
 
-  for index, call in scenario.calls {
-    simulation.reviews.add(call.start, index)
-    simulation.plan_speech(index, 0)
-  }
-
+  for index in 0..scenario.calls.size { simulation.plan_speech(index, 0) }
   for index, transfer in scenario.transfers {
     simulation.agenda.add(transfer.start, :transfer_starts(index))
   }
 
   simulation
+}
+
+fn first_reviews(calls: [Call]) -> Agenda<Size> {
+  claim result.has_nothing_before(0s)
+  claim every at: Duration {
+    every index: Size { result.has(at, index) == (calls.get(index)?.start == at) }
+  }
+
+  var reviews = Agenda<Size>.new()
+  for position, call in calls {
+    invariant reviews.has_nothing_before(0s)
+    invariant every at: Duration {
+      every index: Size {
+        reviews.has(at, index) == (index < position and calls[index].start == at)
+      }
+    }
+
+    reviews.add(call.start, position)
+  }
+
+  reviews
 }
 
 // Simulates everything up to and including `end`, and does nothing if that has been done already.
@@ -179,6 +212,9 @@ pub spec fn Simulation.has_run_until(self, end: Time) -> Bool {
     and @switches() == @prober.plan.switches_by(end)
     and not @line.idles_before(end + 1us)
     and @keeps_to_budget()
+    and every index, listener in @listeners {
+      listener.bears_out(@switchboard.outcome(index), end + 1us)
+    }
 }
 
 // Whether the calls in progress need no more than the budget of the link in use.
@@ -212,7 +248,12 @@ export fn Simulation.call_report(self, index: Size) -> CallReport? {
   claim if result is some(report) { @listeners[index].is_described_by(report, @clock) }
   claim if result is some(report) { report.outcome == @switchboard.outcome(index) }
 
-  (try @listeners.get(index)).report(@clock, @switchboard.outcome(index))
+  // A caller has hung up just when the reported gaps say so.
+  claim if result is some(report) { report.follows_patience(@scenario.calls[index], @clock) }
+
+  report = (try @listeners.get(index)).report(@clock, @switchboard.outcome(index))
+  proof gaps_explain_outcome(@listeners[index], report, @clock)
+  report
 }
 
 // Counts the scenario's calls by their outcomes so far.
@@ -244,7 +285,9 @@ fn Simulation.step(edit self, end: Time) -> Bool {
   claim if result {
     @clock <= end
   } else {
-    identical(self, old self) and end < @prober.probe.known_at
+    identical(self, old self)
+      and end < @prober.probe.known_at
+      and @reviews.has_nothing_before(end + 1us)
   }
 
   // Time never passes while a packet waits and the line is free.
@@ -319,6 +362,8 @@ fn Simulation.arrive(edit self, link: LinkName) {
 
 // Starts or ends the call whose review is due, and plans its next one.
 fn Simulation.review_next_call(edit self) {
+  proved require @reviews.next_time() == @clock
+
   index = @reviews.pop() else panic("next_time found a review")
   if @switchboard.outcome(index) is :not_started { @switchboard.start(index) }
   if @switchboard.outcome(index) is not :in_progress { return }  // It was blocked or cut.

@@ -117,7 +117,11 @@ pub fn Call.need(self) -> Size {
 pub fn Call.spoken_at(self, number: Size) -> Duration { @start + @packet_interval * number }
 
 // The end of its duration, rounded up to whole packets.
-pub fn Call.end(self) -> Duration { @spoken_at(@packet_count()) }
+pub fn Call.end(self) -> Duration {
+  claim result.micros() == @start.micros() + @packet_count() * @packet_interval.micros()
+
+  @spoken_at(@packet_count())
+}
 
 pub fn Call.played_at(self, number: Size) -> Duration {
   claim if number <= @packet_count() {

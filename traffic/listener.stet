@@ -113,8 +113,8 @@ pub fn Listener.report(self, now: Time, outcome: Outcome) -> CallReport {
 pub spec fn Listener.is_described_by(self, report: CallReport, now: Time) -> Bool {
   @are_due(report.packets_due, now, report.outcome)
     and report.packets_missed == @count_missed(report.packets_due)
-    and every moment: Duration {
-      report.is_silent_at(moment) == @is_silent_at(moment.micros(), report.packets_due)
+    and every moment: Int {
+      report.is_silent_at(moment) == @is_silent_at(moment, report.packets_due)
     }
     and report.has_separate_gaps()
     and report.totals_its_gaps(@call)
@@ -140,8 +140,10 @@ spec fn Listener.is_silent_at(self, moment: Int, due: Int) -> Bool {
   elapsed >= 0 and number < due and not @has_heard(number)
 }
 
-spec fn CallReport.is_silent_at(self, moment: Duration) -> Bool {
-  any gap in @gaps { gap.start <= moment < gap.start + gap.duration }
+spec fn CallReport.is_silent_at(self, moment: Int) -> Bool {
+  any gap in @gaps {
+    gap.start.micros() <= moment < (gap.start + gap.duration).micros()
+  }
 }
 
 // The gaps are in order, with speech between them, so one silence is never reported as two.

@@ -21,6 +21,43 @@ pub spec fn Listener.is_patient_before(self, time: Duration) -> Bool {
   }
 }
 
+// Whether the call's own times, and what was heard, bear out that outcome until just before `time`.
+pub spec fn Listener.bears_out(self, outcome: Outcome, time: Duration) -> Bool {
+  match outcome {
+    :not_started => time <= @call.start and @is_patient_before(@call.start + 1us)
+    :in_progress => @call.start <= time <= @call.end() and @is_patient_before(time)
+    :completed(at) => at <= time and at == @call.end() and @is_patient_before(at)
+    :blocked(at) => at <= time and at == @call.start and at < @call.end() and @is_patient_before(at)
+    :cut(at) => at <= time and @call.start < at < @call.end() and @is_patient_before(at + 1us)
+    :hung_up(at) =>
+      at <= time and at < @call.end() and @is_patient_before(at) and @is_fed_up_at(at.micros())
+  }
+}
+
+// Whether the gaps cover the patience's silence, in the window that ends at that microsecond.
+spec fn CallReport.exhausts(self, call: Call, moment: Int) -> Bool {
+  call.patience is some(patience)
+    and @silence_in(moment - patience.window.micros(), moment) >= patience.silence.micros()
+}
+
+spec fn CallReport.silence_in(self, first: Int, end: Int) -> Int {
+  range_list(first, end).count(moment => @is_silent_at(moment))
+}
+
+// Whether the caller hung up at the first moment that these gaps exhausted their patience, unless
+// the call was over by then.
+pub spec fn CallReport.follows_patience(self, call: Call, now: Time) -> Bool {
+  until = match @outcome {
+    :not_started | :in_progress => now
+    :completed(at) | :blocked(at) | :cut(at) | :hung_up(at) => at
+  }
+
+  every moment in 0..until.micros() { not @exhausts(call, moment) }
+    and if @outcome is :cut(at) | :hung_up(at) {
+      @exhausts(call, at.micros()) == (@outcome is :hung_up(_))
+    }
+}
+
 // Returns `now` if the caller's patience has run out. Otherwise it returns a later time before
 // which it can't, whatever arrives, or none for a call that has no patience.
 pub fn Listener.earliest_hang_up(edit self, now: Time) -> Duration? {

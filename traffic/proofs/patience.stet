@@ -49,3 +49,39 @@ proof fn hear_the_same(a: Listener, b: Listener) {
     every end: Int { a.silence_in(first, end) == b.silence_in(first, end) }
   }
 }
+
+// A report leaves out only the packets that were to be played after its caller's last decision.
+pub proof fn gaps_explain_outcome(listener: Listener, report: CallReport, now: Time) {
+  require listener.is_described_by(report, now) and listener.bears_out(report.outcome, now)
+
+  claim report.follows_patience(listener.call, now)
+
+  spec until = (report.outcome.stopped_at() else now).micros()
+  prove every moment: Int {
+    if moment < until {
+      report.is_silent_at(moment) == listener.is_silent_at(moment, listener.call.packet_count())
+    }
+  } by {
+    is_due_in_time(listener, report, now, moment)
+  }
+
+  prove every moment in 0..=until {
+    report.exhausts(listener.call, moment) == listener.is_fed_up_at(moment)
+  }
+}
+
+proof fn is_due_in_time(listener: Listener, report: CallReport, now: Time, moment: Int) {
+  spec call = listener.call
+
+  require listener.are_due(report.packets_due, now, report.outcome)
+  require moment < min(now, report.outcome.stopped_at() else now).micros()
+
+  claim listener.is_silent_at(moment, report.packets_due)
+    == listener.is_silent_at(moment, call.packet_count())
+
+  elapsed = moment - call.start.micros() - call.playout_delay.micros()
+  number = elapsed / call.packet_interval.micros()
+  if elapsed >= 0 and number < call.packet_count() {
+    prove call.played_at(number).micros() <= moment
+  }
+}
