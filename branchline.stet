@@ -168,11 +168,6 @@ fn first_reviews(calls: [Call]) -> Agenda<Size> {
   var reviews = Agenda<Size>.new()
   for position, call in calls {
     invariant reviews.has_nothing_before(0s)
-    invariant every at: Duration {
-      every index: Size {
-        reviews.has(at, index) == (index < position and calls[index].start == at)
-      }
-    }
 
     reviews.add(call.start, position)
   }

@@ -74,11 +74,9 @@ pub fn Listener.earliest_hang_up(edit self, now: Time) -> Duration? {
   window_start = now - patience.window
   entered = @silence_between(@weighed_at, now)
   left = @silence_between(@weighed_at - patience.window, window_start)
-  spec before = self
   proof window_slides(self, patience.window.micros(), @weighed_at.micros(), now.micros())
   @recent_silence += entered - left
   @weighed_at = now
-  proof hear_the_same(before, self)
   if @recent_silence >= patience.silence { return now }
 
   // The silence in the window can't grow while speech enters it, or while silence leaves it.

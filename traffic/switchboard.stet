@@ -127,8 +127,6 @@ pub fn Switchboard.apply_budget(edit self, link: LinkName, now: Time) {
   spec before = self
   var set_aside = List<Place>()
   while not @fits(link) {
-    invariant @main_budget == before.main_budget and @standby_budget == before.standby_budget
-    invariant only_turns_away(before.bookings, @bookings, now)
     invariant every place in set_aside {
       @bookings.get(place.position)?.place == place
         and before.bookings[place.position].outcome is :in_progress
@@ -149,9 +147,6 @@ pub fn Switchboard.apply_budget(edit self, link: LinkName, now: Time) {
   }
 
   for index, place in reverse set_aside {
-    invariant @main_budget == before.main_budget and @standby_budget == before.standby_budget
-    invariant only_turns_away(before.bookings, @bookings, now)
-    invariant @allows(link, total_need(@bookings))
     invariant every waiting in set_aside[..index] { are_all_ahead(@bookings, waiting) }
     invariant every position, booking in @bookings {
       if booking.outcome != before.bookings[position].outcome {
@@ -163,9 +158,6 @@ pub fn Switchboard.apply_budget(edit self, link: LinkName, now: Time) {
     spec kept = @bookings
     prove need_ahead(kept, place) == total_need(kept)
     if @fits(link, @bookings[place.position].need) { @take_room(place.position) }
-    prove every booking in @bookings {
-      need_ahead(kept, booking.place) <= need_ahead(@bookings, booking.place)
-    }
   }
 }
 

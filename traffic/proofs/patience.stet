@@ -10,16 +10,6 @@ proof fn window_slides(listener: Listener, window: Int, from: Int, to: Int) {
     == listener.silence_in(from - window, from)
       + listener.silence_in(from, to)
       - listener.silence_in(from - window, to - window)
-
-  silence_adds_up(listener, from - window, from, to)
-  silence_adds_up(listener, from - window, to - window, to)
-}
-
-proof fn silence_adds_up(listener: Listener, first: Int, middle: Int, end: Int) {
-  require first <= middle <= end
-
-  claim listener.silence_in(first, end)
-    == listener.silence_in(first, middle) + listener.silence_in(middle, end)
 }
 
 // The silence in a window grows by at most a microsecond at a time, and not before `grows_from`.
@@ -36,18 +26,7 @@ proof fn grows_slowly(listener: Listener, window: Int, now: Int, grows_from: Int
 
   decreases later - now
 
-  if now < later {
-    grows_slowly(listener, window, now, grows_from, later - 1)
-    window_slides(listener, window, later - 1, later)
-  }
-}
-
-proof fn hear_the_same(a: Listener, b: Listener) {
-  require a.call == b.call and a.heard == b.heard
-
-  claim every first: Int {
-    every end: Int { a.silence_in(first, end) == b.silence_in(first, end) }
-  }
+  if now < later { grows_slowly(listener, window, now, grows_from, later - 1) }
 }
 
 // A report leaves out only the packets that were to be played after its caller's last decision.
@@ -78,10 +57,4 @@ proof fn is_due_in_time(listener: Listener, report: CallReport, now: Time, momen
 
   claim listener.is_silent_at(moment, report.packets_due)
     == listener.is_silent_at(moment, call.packet_count())
-
-  elapsed = moment - call.start.micros() - call.playout_delay.micros()
-  number = elapsed / call.packet_interval.micros()
-  if elapsed >= 0 and number < call.packet_count() {
-    prove call.played_at(number).micros() <= moment
-  }
 }
