@@ -3,7 +3,7 @@
 import ./branch { branch_with, call_reports, class_counts, outcomes, run, study_time, the_outage }
 import ./sketches { watch_scenario }
 import /branchline { Simulation }
-import /scenario { Outage, Patience, Scenario, max_time }
+import /scenario { Interval, Outage, Patience, Scenario, Time, max_time }
 import /traffic/listener { Gap }
 import /traffic/outcome { OutcomeReport }
 
@@ -123,4 +123,18 @@ test "a patience that's a microsecond from running out for an hour changes nothi
 
   scenario.calls[0].patience = Patience { silence: 30s, window: 1m }
   expect outcomes(run(scenario, 2h)) == [:hung_up(59.15s)]
+}
+
+test "a patience can be at either end of its range, in the longest call" {
+  var scenario = branch_with(8_000_000, 1)
+  scenario.main.outages = [Outage { start: 0s, duration: max_time }]
+  scenario.probing.interval = max_time
+  silence: Interval = each(1us, max_time)
+  delay: Time = each(0s, max_time)
+
+  edit call = scenario.calls[0]
+  (call.duration, call.packet_interval, call.playout_delay) = (max_time, max_time - 1us, delay)
+  call.patience = Patience { silence, window: max_time }
+  expect outcomes(run(scenario, max_time))
+    == [if delay == 0s { :hung_up(silence) } else { :in_progress }]
 }
