@@ -200,7 +200,7 @@ export fn Simulation.watch_until(edit self, end: Time, watch: fn(PacketEvent)) {
 }
 
 // Traffic has moved just when the scenario's runs of probes say so, no packet is left waiting for
-// a line that's free, and the calls fit.
+// a line that's free, the calls fit, and no call's start or end is overdue.
 pub spec fn Simulation.has_run_until(self, end: Time) -> Bool {
   @now() == end
     and @active_link() == @prober.plan.link_at(end)

@@ -110,8 +110,9 @@ pub fn Switchboard.fits(self, link: LinkName, more: Size = 0) -> Bool {
   @load + more <= budget
 }
 
-// Takes the calls in order, and keeps each that fits beside those kept so far. That keeps all up
-// to the first that doesn't fit, so this works from the back, and never looks at those.
+// Keeps each call that fits beside those kept ahead of it. To avoid going through every call at
+// each start, it turns calls away from the back until the rest fit, and then takes back, in order,
+// those that there's room for.
 pub fn Switchboard.apply_budget(edit self, link: LinkName, now: Time) {
   claim @main_budget == old @main_budget and @standby_budget == old @standby_budget
   claim only_turns_away(old @bookings, @bookings, now)
@@ -155,8 +156,8 @@ pub fn Switchboard.apply_budget(edit self, link: LinkName, now: Time) {
       }
     }
 
-    spec kept = @bookings
-    prove need_ahead(kept, place) == total_need(kept)
+    // Every call that's been kept so far is ahead of this one.
+    prove need_ahead(@bookings, place) == total_need(@bookings)
     if @fits(link, @bookings[place.position].need) { @take_room(place.position) }
   }
 }
