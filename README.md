@@ -1,6 +1,6 @@
 # branchline
 
-A library for C that tells you whether calls will survive when a branch office falls back to its spare connection. You give it two links, traffic classes, calls, transfers and outages. It queues each packet, shares the line by priority and deficit round robin, slows senders down after losses as TCP Reno does, and moves between the links as its probes fail and succeed. It returns delays, transfer times and the gaps that a caller would hear.
+A library for C that tells you whether calls will survive when a branch office falls back to its spare connection. You give it two links, traffic classes, calls, transfers and outages. It queues each packet, shares the line by priority and deficit round robin, slows senders down after losses as TCP Reno does, and moves between the links as its probes fail and succeed. It admits only the calls that fit a link's budget, and lets callers hang up when they've heard too much silence. It returns delays, transfer times, the gaps that a caller would hear, and which calls survived.
 
 It uses no devices, files or clock, and draws the phones' jitter from the scenario's seed, so a scenario always gives the same results. It models the crowded direction of the line, and NOTES.md has its other assumptions.
 
@@ -12,9 +12,10 @@ stet release --lib c branchline.stet -o out
 cc -O2 -iquote out hosts/c/fallback.c out/branchline_rt.c out/libbranchline.a -pthread -o out/fallback
 out/fallback 1000 4
 out/fallback 1000 6
+out/fallback 1000 12
 ```
 
-The arguments are the standby link's speed in kbit/s, and the number of calls. Four calls each lose about 1.2 s while the router notices the outage, and are clear after that. Six are more than the demo's priority allowance, so they break up even on the main link. They have jitter, so they share the loss, at 18 to 20 s of silence each.
+The arguments are the standby link's speed in kbit/s, and the number of calls. Four calls each lose about 1.2 s while the router notices the outage, and are clear after that. Six are more than the demo's priority allowance, so they break up even on the main link. They have jitter, so they share the loss, at about 6 s of silence each, until the standby link's budget cuts one and the other five are clear. With twelve, eight callers run out of patience, which is 3 s in 10 s, before the main link even fails.
 
 ## Use it
 This program is compiled in the same way. Times are in microseconds.
@@ -33,11 +34,14 @@ int main(void) {
   branchline_Outage outage = {.start = 10000 * MS, .duration = 20000 * MS};
   branchline_Call call = {.traffic_class = 0, .duration = 60000 * MS, .packet_bytes = 200,
                           .packet_interval = 20 * MS, .playout_delay = 150 * MS,
-                          .jitter = 20 * MS - 1};
+                          .jitter = 20 * MS - 1,
+                          .patience = {.is_some = true,
+                                       .value = {.silence = 3000 * MS, .window = 10000 * MS}}};
   branchline_Transfer backup = {.traffic_class = 1, .bytes = 30000000};
   branchline_Scenario scenario = {
     .main = {.bits_per_second = 8000000, .delay = 10 * MS, .outages = {.data = &outage, .size = 1}},
-    .standby = {.bits_per_second = 800000, .delay = 40 * MS},
+    .standby = {.bits_per_second = 800000, .delay = 40 * MS,
+                .call_budget = {.is_some = true, .value = 240000}},
     .probing = {.interval = 1000 * MS, .timeout = 500 * MS,
                 .failures_to_leave = 2, .successes_to_return = 3},
     .classes = {.data = classes, .size = 2},
@@ -64,6 +68,7 @@ int main(void) {
   branchline_Simulation_run_until(&made.ok, 90000 * MS);
   branchline_CallReport heard = branchline_Simulation_call_report(&made.ok, 0).value;
   printf("The longest gap is %.2f s.\n", heard.longest_gap / 1e6);  // 1.52 s
+  if (heard.outcome.kind == branchline_Outcome_completed) puts("The call survived.");
 
   branchline_drop_CallReport(&heard);
   branchline_drop_Simulation(&made.ok);
@@ -79,13 +84,32 @@ out/branchline.h describes every field. Classes, calls and transfers are named b
 | `watch_until` | The same, and calls your function as each packet is queued, sent, delivered or dropped |
 | `class_report` | Where a class's packets are, and their delays, with percentiles |
 | `transfer_report` | A transfer's progress, how long it took, and what it resent |
-| `call_report` | Each gap in a call. Free it with `branchline_drop_CallReport` |
+| `call_report` | A call's outcome so far, and each gap in it. Free it with `branchline_drop_CallReport` |
+| `outcome_report` | How many calls are not started, in progress, completed, blocked, cut and hung up |
 | `switches` | Each move between the links. Free it with `branchline_drop_SwitchList` |
 | `now`, `active_link` | The time, and the link that's in use |
 
-A day with 1,000 calls, 100,000 teller requests and a 50 GB backup is 50 million packets, and takes about 9 s and 75 MB (hosts/c/busy_day.c). No time can be more than `max_time`, which is 876,600 hours. Probes go on after the traffic has ended, and each is simulated, so run until the end of your study and not until that limit.
+A day with 1,000 calls, 100,000 teller requests and a 50 GB backup is 50 million packets, and takes about 9 s and 75 MB (hosts/c/busy_day.c). A day of 100,000 calls of 5 s, with budgets and patience, takes about 4 s (hosts/c/short_calls.c). No time can be more than `max_time`, which is 876,600 hours. Probes go on after the traffic has ended, and each is simulated, so run until the end of your study and not until that limit.
 
 ## Plan a study
+**A call has survived if it's completed.** Otherwise it ends as *blocked* if it didn't fit in the link's `call_budget` at its start, as *cut* if it lost its room later, or as *hung up* if its caller's `patience` ran out. Each comes with its time. When there isn't room for all, calls of higher `rank` come first, and then those that started earlier.
+
+**A call without a patience completes however badly it breaks up,** even if nothing is heard at all. So give each call one, such as 3 s of silence in 10 s, before you count the survivors. Make the silence longer than the router takes to notice an outage, unless that should end every call. A completed call can still have had many gaps: one that steadily loses a sixth of its speech doesn't reach 3 s in 10 s.
+
+**Size each link's budget to fit within its allowance.** A budget only counts calls, and reserves nothing for them, so one that's too large admits calls that then break up.
+- A call needs its packet's bits per interval, which is 80,000 bit/s for 200 bytes every 20 ms. Make the budget no more than the rate of that link's allowance, less any transfers that have priority, since they use the allowance and not the budget. Calls in other classes use the budget and not the allowance.
+- Keep it below the link's speed too, by as much as the tellers need.
+- Give the burst at least a packet for each call that fits, and the queue two, since jitter bunches them.
+
+Here twelve calls of a minute, with 19,999 µs of jitter and a patience of 3 s in 10 s, run beside a backup. The main link fails after 10 s, and they fall back to 1 Mbit/s. The standby allowance is 400 kbit/s, and 1.5 s is lost before traffic moves:
+
+| Standby budget | Burst | Queue | Calls kept | What each hears |
+|-|-|-|-|-|
+| 400,000 | 4,000 | 16 | 5 | Just that one gap |
+| 480,000 | 4,000 | 16 | 6 | 9 to 10 s of silence, though all are completed |
+| 400,000 | 4,000 | 4 | 5 | About 3 s of silence |
+| 400,000 | 200 | 16 | 5 | So little that all hang up |
+
 **Give each call a jitter of just under its packet interval,** such as 19,999 µs for 20 ms, to see whether the calls fit. Each packet is then offered late by a time that's drawn evenly from 0 to the jitter. Try a few values of the scenario's `seed`, which is any `uint64_t`.
 
 With no jitter, a full queue can drop the same call's packet every time. **A little jitter may still leave some calls looking clear on an overloaded line.** Here six calls, with their starts spread evenly over 20 ms, share a line that has room for five:
@@ -108,19 +132,23 @@ Jitter uses up playout delay, since a packet that's offered late is played no la
 - Many transfers that start in one microsecond stay in step, and take far longer. Of 1,000 requests of 20,000 bytes on 20 Mbit/s, the slowest takes 11 minutes if they start together, and 15 s if they start 1 ms apart. Spread their starts as they would really come. A microsecond apart isn't enough.
 
 ## What's proved
-These hold of the simulation that C calls, for every scenario and however it's run, as long as its calls return. They're claimed of the *history*, which is all that has happened to each packet. It's proved that a watcher is told just that history, once and in order. The claims take each packet's word for its class and its size, and that those are its call's or its transfer's is only tested. The claims are in branchline.stet, and most of their terms are in network/history.stet, network/prober.stet and traffic/listener.stet.
+These hold of the simulation that C calls, for every scenario and however it's run, as long as its calls return. They're claimed of the *history*, which is all that has happened to each packet. It's proved that a watcher is told just that history, once and in order. The claims take each packet's word for its class and its size, and that those are its call's or its transfer's is only tested. The claims are in branchline.stet, and most of their terms are in network/history.stet, network/prober.stet, and listener.stet, patience.stet and switchboard.stet in traffic/.
 
 - **No packet goes missing.** In every class report, the packets offered equal those delivered, dropped, queued and in flight, and each count agrees with the history. The last two are counted from the real queues and links. The proof counts packets, so that each one keeps its identity and its place in the queue is only tested.
 - **Resent bytes count once.** A transfer's progress is the bytes before the first one that hasn't been delivered, and it's reported as finished just when they all have. A second copy of a packet changes nothing at the far end. How long it took is only tested.
 - **Priority traffic keeps to each link's allowance, however often traffic moves.** In any stretch of time, the priority packets that begin to be sent on a link while another class waits come to at most that link's burst plus its rate for that time. Without a standby allowance, that's true of both links' packets together.
 - **Traffic returns to the main link just when the required run of successful probes is complete,** and leaves it just when the run of failures is. That covers when each probe is sent, whether it succeeds, given the scenario's outages, and when the router knows. It's true of `active_link` and `switches` after each run, and of the link that each packet is sent on. Traffic never returns to a link that's down at that moment, and never leaves a main link that has no outages and answers in time.
 - **Busy classes share the line in proportion to their quanta.** While two round robin classes both have packets queued, neither gets ahead of the other by as much as one round plus a 1,500-byte packet for each. No time passes while a packet waits and the line is free. Each packet has the line to itself for as long as its link's speed needs, to within a microsecond. That those fractions don't add up is only tested.
-- **A call's gaps are exactly the speech that wasn't delivered in time to be played.** Neighboring gaps are joined, and `packets_due`, `packets_missed`, `silence` and `longest_gap` are exact. That holds with any jitter. That the phone offers each packet, and at the time that was drawn for it, is only tested.
-- **A scenario is refused only if it contradicts itself,** in one of the four ways that `Problem` lists, and then it always is. The problem that's reported is a real one, of the call or transfer that it names.
+- **A call's gaps are exactly the speech that wasn't delivered in time to be played.** Neighboring gaps are joined, and `packets_due`, `packets_missed`, `silence` and `longest_gap` are exact. That holds with any jitter, and for a call that's blocked, cut or hung up it covers just the packets that were to be played before then. That the phone offers each packet, and at the time that was drawn for it, is only tested.
+- **The calls in progress never need more than the budget of the link in use,** after each run, whenever time passes, and whenever a phone speaks.
+- **Every call has one outcome, which never changes once it has ended.** After each run, every call whose start has come has started, and none is still in progress at the end of its duration. A call is completed only at that end, blocked only at its start, and cut only in between. `outcome_report` counts just those outcomes. That a call offers no packet once it's blocked, cut or hung up is only tested.
+- **A caller hangs up just when the reported gaps say so:** at the first microsecond in which they cover the patience's silence, unless the call has ended by then. A call that reaches its end in that microsecond is completed, and one that would be cut in it has hung up.
+- **A scenario is refused only if it contradicts itself,** in one of the five ways that `Problem` lists, and then it always is. The problem that's reported is a real one, of the call or transfer that it names.
 
 These are proved of one part alone:
+- **Applying a budget blocks or cuts no call that would fit beside those kept ahead of it,** by rank, then start, then position. That it's the right link's budget, that it's applied only after that microsecond's probes, completions and hang-ups, and that nothing else blocks or cuts a call are only tested.
 - **A sender sends only when its window has room.** A timeout shrinks that to one packet. Finding that any packet was lost shrinks it to half or less, or to two packets, unless it has slowed down since it sent that packet. No other acknowledgment shrinks it, and only an acknowledgment makes it grow. It takes as arrived just what the acknowledgments say, and the far end vouches for nothing that it lacks. That it's given the right acknowledgments and timeouts is only tested.
-- **A sender's deadline is looked at only when the next reply and the next arrival are both later.** That the agenda and the links give their earliest first is only tested.
+- **A sender's deadline is looked at only when the next reply and the next arrival are both later.** That the links give their earliest first is only tested.
 - **The next priority packet goes first whenever its link has credit for it.** Credit starts at a whole burst, and builds up at the allowance's full rate. A link with its own credit never pays for the other's packets.
 - **The time that's drawn for a phone's packet is never early, and is late by at most the jitter,** however long the call. In a scenario that's accepted, it's before the next packet's.
 - **To choose a packet, the turn goes round the classes at most once,** however small their quanta are.
@@ -129,14 +157,15 @@ These are proved of one part alone:
 The proofs of `watch_until` use two watchers, one that does nothing and one that keeps each event. They can't see your C function, which must not use the simulation.
 
 ## What's only tested
-Besides what's named above, these are only tested: the reported delays, when a queue is full, the order of events within a microsecond, the timing and loss of acknowledgments, a sender's timeouts and what it resends, that transfers finish, and that running in steps changes nothing. So is the draw: that it's even, what it depends on, and that calls and seeds don't share a pattern.
+Besides what's named above, these are only tested: the reported delays, when a queue is full, the order of events within a microsecond, the timing and loss of acknowledgments, a sender's timeouts and what it resends, that transfers finish, that running in steps changes nothing, and that ranks, and budgets and patience that are never used up, change nothing. So is the draw: that it's even, what it depends on, and that calls and seeds don't share a pattern.
 
 The tests in tests/ generate small, crowded scenarios, and work out the right answers without the library's helpers:
 - rules.tests checks the packet counts, transfers, allowances, jitter, switches, link timing, each packet's class and size, whole call reports and delays against what a watcher sees.
 - senders.tests compares each packet that a transfer offers, and its time, with a plain sender's.
 - queues.tests compares each drop and each choice of a packet with those of plain queues.
+- calls.tests compares each call's outcome and report with a plain switchboard's, and checks that phones stop with their calls.
 
-jitter.tests and allowances.tests have the owner's worked examples, and test/hosts.sh runs the C programs.
+jitter.tests, allowances.tests, budgets.tests and patience.tests have the owner's worked examples, and test/hosts.sh runs the C programs.
 
 ## What's checked at run time
 The range of each number is checked as it comes in from C. Each step checks that the clock doesn't go back, and the proofs above rely on that. Internal indexes and counts have run-time checks too, so the library isn't proved never to panic, nor that a run ends.
