@@ -1,21 +1,23 @@
 # Notes
 
 ## Open questions
-None.
+- Should a drill's end force traffic back to the main link, whatever the probes say? The drill's ticket says that traffic moves back then, but SPEC.md and rule 4 allow a return only after the required run of successful probes. Rule 4 is kept. So if the latest probes at a drill's end aren't such a run, traffic stays on the standby link until they are. That happens if one of them failed, even just one, or if the drill ends so early that too few have ended.
 
 ## Rules that must always hold
 1. No packet goes missing: each is delivered, dropped, queued or in flight.
 2. Bytes that are sent again count only once, and a transfer is finished only when all of it has arrived.
 3. While others wait, the priority traffic on a link never exceeds that link's allowance, however often traffic moves. Links that share an allowance keep to it together.
-4. Traffic returns to the main link only after the required run of successful probes.
+4. Traffic returns to the main link only after the required run of successful probes, even from a drill.
 5. Busy classes share what priority traffic leaves in proportion to their quanta, and the line is never idle while a packet waits.
 6. A sender slows down after a loss.
 7. A call's gaps are exactly the speech that didn't arrive in time to be played. For a call that's blocked, cut or hung up, that's just the speech that was to be played before then.
 8. A scenario with its seed always gives the same results, however it's run.
-9. A C program that leaves the jitter, the seed, the standby allowance, the budgets, the ranks and the patience zeroed gets exactly the results that it got before there were such settings, once it's recompiled. A budget that's never exceeded and a patience that never runs out change nothing either.
+9. A C program that leaves the jitter, the seed, the standby allowance, the budgets, the ranks, the patience and the drill zeroed gets exactly the results that it got before there were such settings, once it's recompiled. A budget that's never exceeded and a patience that never runs out change nothing either.
 10. Once the budget has been applied in a microsecond, the calls in progress never need more than the budget of the link in use. No call is blocked or cut that would fit beside those kept ahead of it.
 11. Every call has just one outcome, which never changes once it has ended.
 12. A caller hangs up just when the reported gaps say so.
+13. No packet begins to be sent on the main link during a drill.
+14. A drill changes nothing before its start.
 
 ## Other rules
 - "Others wait" means that a class without priority has a packet queued when the next packet is chosen. At other times, priority traffic can use the whole line, and that doesn't count toward its allowance.
@@ -30,8 +32,12 @@ None.
 - A packet that has begun to be sent is never interrupted, by priority traffic or by a move between the links.
 - Both links use the same queues. Queued packets go by the new link after a move, and those in flight finish on the old one.
 - The router learns of an outage only from its probes, and keeps sending into it until then. It never probes the standby link, and moves there even if that's down too.
+- A scenario may have one drill, which runs from its start up to, but not including, its end. One of no length does nothing.
+- At a drill's start, traffic moves to the standby link, even if that's down. Traffic that was there just before stays, and no move is listed, even if a run of successful probes is completed in that microsecond.
+- The main link is probed as usual in a drill. Traffic moves back at its end if the latest probes are the required run of successes, and otherwise as soon as they are. Probes count whether they ended before the drill, during it or in the microsecond of its end.
+- A drill's moves are like any others: they're listed, they lose no packet, and the new link's allowance and budget apply. Traffic can return into an outage that no probe has found yet.
 - A packet is lost if its link is down at any moment from the start of its sending to its arrival. Only outages and full queues lose packets.
-- Within one microsecond, packets arrive and probes end first. Then calls complete, then callers hang up, and then the budget is applied. Only then do phones and senders act, then senders time out, and then the next packet is chosen. On a link so quick that a packet takes less than a microsecond, that order repeats.
+- Within one microsecond, packets arrive and probes end first, and then a drill starts or ends. Then calls complete, then callers hang up, and then the budget is applied. Only then do phones and senders act, then senders time out, and then the next packet is chosen. On a link so quick that a packet takes less than a microsecond, that order repeats.
 - A new simulation has done nothing yet, not even what's due at time 0.
 - A transfer never gives up, and has no handshake and no receiver's window. It starts with a window of ten packets, and every packet is acknowledged, by the link that it came on.
 - A sender takes a packet as lost as soon as a later one is acknowledged. So a move to a quicker link can make it slow down and resend packets that were only late.
