@@ -6,12 +6,13 @@ import /scenario { LinkName, Probing }
 pub type Failover {
   pub readonly probing: Probing,
   pub readonly link: LinkName = :main,
-  // How many probes in a row have favored the other link.
-  run: Size = 0,
+  // How many of the latest probes in a row have succeeded, or failed, whichever link was in use.
+  successes: Size = 0,
+  failures: Size = 0,
   // Whether each probe so far succeeded, oldest first.
   pub readonly history: ProofOnly<List<Bool>> = proof_only([]),
 }
-  claim @run == final_run(@history, @link is :standby)
+  claim @successes == final_run(@history, true) and @failures == final_run(@history, false)
 
 // How many results at the end of the history are `outcome`.
 pub spec fn final_run(history: [Bool], outcome: Bool) -> Int {
@@ -26,7 +27,15 @@ pub spec fn final_run(history: [Bool], outcome: Bool) -> Int {
 pub fn Failover.new(probing: Probing) -> Failover { Failover { probing } }
 
 pub fn Failover.record(edit self, succeeded: Bool) {
-  claim @history == old @history + [succeeded] and @probing == old @probing
+  claim @history == old @history + [succeeded] and @probing == old @probing and @link == old @link
+
+  @history = proof_only(@history + [succeeded])
+  @successes = if succeeded { @successes + 1 } else { 0 }
+  @failures = if succeeded { 0 } else { @failures + 1 }
+}
+
+pub fn Failover.choose_link(edit self) {
+  claim @history == old @history and @probing == old @probing
 
   // Traffic moves when the required run is complete, and at no other time.
   claim match old @link {
@@ -35,15 +44,12 @@ pub fn Failover.record(edit self, succeeded: Bool) {
   }
 
   // It never returns to the main link on a failed probe, or leaves it on a successful one.
-  claim if @link != old @link { (@link is :main) == succeeded }
+  claim if @link != old @link { @history.last() == (@link is :main) }
 
-  @history = proof_only(@history + [succeeded])
-  is_on_main = @link is :main
-  @run = if succeeded == is_on_main { 0 } else { @run + 1 }
-  needed = if is_on_main { @probing.failures_to_leave } else { @probing.successes_to_return }
-  if @run >= needed {
-    @link = if is_on_main { :standby } else { :main }
-    @run = 0
+  if @failures >= @probing.failures_to_leave {
+    @link = :standby
+  } else if @successes >= @probing.successes_to_return {
+    @link = :main
   }
 }
 

@@ -12,6 +12,7 @@ fn links_after(results: Str) -> Text {
   var failover = Failover(probing), links = ""
   for sign in results.bytes {
     failover.record(sign == '+')
+    failover.choose_link()
     links.add(failover.link.name.first_bytes(1))
   }
 

@@ -46,6 +46,7 @@ pub fn Prober.end_probe(edit self, main: Wire) {
 
   before = @failover.link
   @failover.record(@probe.succeeded)
+  @failover.choose_link()
   if @failover.link != before {
     @switches.push(Switch { at: @probe.known_at, to: @failover.link })
   }
