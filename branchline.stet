@@ -53,6 +53,7 @@ pub type Simulation {
   claim @line.classes == @scenario.classes
   claim @line.allowances() == (@scenario.priority_allowance, @scenario.standby_allowance)
   claim @prober.plan.main == @scenario.main and @prober.plan.probing == @scenario.probing
+  claim @prober.plan.drill == @scenario.drill
   claim @seed == @scenario.seed
   claim @listeners.size == @scenario.calls.size and @connections.size == @scenario.transfers.size
   claim @switchboard.main_budget == @scenario.main.call_budget
@@ -64,7 +65,7 @@ pub type Simulation {
       and booking.place == Place { rank: call.rank, start: call.start, position }
   }
   claim @line.latest() <= @clock and @prober.has_reached(@clock)
-  // Each packet has gone by the link that the runs of probes had chosen at that moment.
+  // Each packet has gone by the link that the probes and the drill had chosen at that moment.
   claim every event in @history() {
     if event.stage is :sent(link) {
       0s <= event.at <= @clock and link == @prober.plan.link_at(event.at)
@@ -141,7 +142,7 @@ export fn Simulation.new(scenario: Scenario) -> Simulation fails Problem {
     agenda: Agenda.new(),
     alarms: Agenda.new(),
     reviews: first_reviews(scenario.calls),
-    prober: Prober(scenario.probing, line.wire(:main)),
+    prober: Prober(scenario.probing, scenario.drill, line.wire(:main)),
     line,
     seed: scenario.seed,
     switchboard: Switchboard(scenario),
@@ -199,8 +200,8 @@ export fn Simulation.watch_until(edit self, end: Time, watch: fn(PacketEvent)) {
   proof is_up_to_date(@prober, @clock)
 }
 
-// Traffic has moved just when the scenario's runs of probes say so, no packet is left waiting for
-// a line that's free, the calls fit, and no call's start or end is overdue.
+// Traffic has moved just when the scenario's probes and drill say so, no packet is left waiting
+// for a line that's free, the calls fit, and no call's start or end is overdue.
 pub spec fn Simulation.has_run_until(self, end: Time) -> Bool {
   @now() == end
     and @active_link() == @prober.plan.link_at(end)
@@ -281,7 +282,7 @@ fn Simulation.step(edit self, end: Time) -> Bool {
     @clock <= end
   } else {
     identical(self, old self)
-      and end < @prober.probe.known_at
+      and end < @prober.next_time()
       and @reviews.has_nothing_before(end + 1us)
   }
 
@@ -293,7 +294,8 @@ fn Simulation.step(edit self, end: Time) -> Bool {
   claim if @clock > old @clock or (not result and end >= @clock) { (old self).keeps_to_budget() }
 
   landing = @line.next_landing()
-  review_at = earliest(@prober.probe.known_at, @reviews.next_time())
+  move_at = @prober.next_time()
+  review_at = earliest(move_at, @reviews.next_time())
   is_over_budget = not @switchboard.fits(@active_link())
   event_at = if is_over_budget { @clock } else { earliest(review_at, @agenda.next_time()) }
   planned_at = earliest(event_at, @alarms.next_time())
@@ -307,8 +309,8 @@ fn Simulation.step(edit self, end: Time) -> Bool {
   // all that has been offered.
   if landing is some(flight) and flight.ends_at == at {
     @arrive(flight.link)
-  } else if @prober.probe.known_at == at {
-    @prober.end_probe(@line.wire(:main))
+  } else if move_at == at {
+    @prober.advance(@line.wire(:main))
   } else if review_at == at {
     @review_next_call()
   } else if is_over_budget {

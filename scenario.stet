@@ -52,6 +52,15 @@ pub data Probing {
   successes_to_return: ProbeCount,
 }
 
+// A rehearsal, which keeps traffic on the standby link from `start` up to, but not including,
+// `start + duration`. Traffic then returns as soon as the latest probes are the required run of
+// successes. One of no length does nothing.
+pub data Drill { start: Time, duration: Time }
+
+pub const no_drill = Drill { start: 0s, duration: 0s }
+
+pub fn Drill.covers(self, time: Duration) -> Bool { @start <= time < @start + @duration }
+
 // How a class gets its turn on the line.
 pub type Service =
   // Goes first, within the allowance. Of two priority classes, the one that's listed first wins.
@@ -155,6 +164,8 @@ pub data Scenario {
   seed: Seed = 0,
   // With this, each link has its own credit, which builds up whether or not the link is in use.
   standby_allowance: Allowance? = none,
+  // If it's left zeroed, there's no drill.
+  drill: Drill = no_drill,
 }
 
 pub spec fn Scenario.allowance_on(self, link: LinkName) -> Allowance {

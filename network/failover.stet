@@ -1,4 +1,4 @@
-// Chooses the link that traffic takes, from the results of the main link's probes.
+// Chooses the link that traffic takes, from the main link's probes and whether a drill is on.
 
 import ./wire { Wire }
 import /scenario { LinkName, Probing }
@@ -34,19 +34,20 @@ pub fn Failover.record(edit self, succeeded: Bool) {
   @failures = if succeeded { 0 } else { @failures + 1 }
 }
 
-pub fn Failover.choose_link(edit self) {
+pub fn Failover.choose_link(edit self, is_in_drill: Bool) {
   claim @history == old @history and @probing == old @probing
 
-  // Traffic moves when the required run is complete, and at no other time.
+  // Outside a drill, traffic moves when the required run is complete, and at no other time.
   claim match old @link {
+    _ if is_in_drill => @link is :standby
     :standby => (@link is :main) == (final_run(@history, true) >= @probing.successes_to_return)
     :main => (@link is :standby) == (final_run(@history, false) >= @probing.failures_to_leave)
   }
 
-  // It never returns to the main link on a failed probe, or leaves it on a successful one.
-  claim if @link != old @link { @history.last() == (@link is :main) }
+  // It never returns to the main link on a failed probe, and only a drill leaves it on a good one.
+  claim if @link != old @link and not is_in_drill { @history.last() == (@link is :main) }
 
-  if @failures >= @probing.failures_to_leave {
+  if is_in_drill or @failures >= @probing.failures_to_leave {
     @link = :standby
   } else if @successes >= @probing.successes_to_return {
     @link = :main

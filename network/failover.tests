@@ -12,7 +12,7 @@ fn links_after(results: Str) -> Text {
   var failover = Failover(probing), links = ""
   for sign in results.bytes {
     failover.record(sign == '+')
-    failover.choose_link()
+    failover.choose_link(is_in_drill: false)
     links.add(failover.link.name.first_bytes(1))
   }
 

@@ -1,74 +1,99 @@
-// Probes the main link on schedule, and tells the failover each result.
+// Probes the main link on schedule, and has the failover choose a link as each probe ends, and at
+// each edge of the drill: its start and its end.
 
 import ./failover { Failover, Probe }
 import ./wire { Wire, is_down }
-import /scenario { Link, LinkName, Probing, Time, max_time }
+import /scenario { Drill, Link, LinkName, Probing, Time, max_time }
 
 // Traffic moved from one link to the other.
 pub data Switch { at: Duration, to: LinkName }
 
+// How many probes have ended, and how many of the drill's edges have passed.
+pub data Progress { probes: Size = 0, edges: Size = 0 }
+
 pub type Prober {
   pub readonly failover: Failover,
   // One probe is always under way.
-  pub readonly probe: Probe,
-  // How many came before it.
-  pub readonly ended: Size = 0,
+  probe: Probe,
+  drill: Drill,
+  progress: Progress = Progress {},
   pub readonly switches: List<Switch> = [],
   pub readonly plan: ProofOnly<ProbePlan>,
 }
   claim @failover.probing == @plan.probing and @plan.probing.timeout <= @plan.probing.interval
-  claim @probe.sent_at == @plan.sent_at(@ended)
-  claim @probe.known_at == @plan.known_at(@ended) and @probe.succeeded == @plan.succeeds(@ended)
-  claim @failover.history.size == @ended
+  claim @drill == @plan.drill
+  claim @probe.sent_at == @plan.sent_at(@progress.probes)
+  claim @probe.known_at == @plan.known_at(@progress.probes)
+    and @probe.succeeded == @plan.succeeds(@progress.probes)
+  claim @failover.history.size == @progress.probes
   claim every number, succeeded in @failover.history { succeeded == @plan.succeeds(number) }
-  claim @failover.link == @plan.link_after(@ended) and @switches == @plan.switches_after(@ended)
+  claim @failover.link == @plan.link_after(@progress)
+    and @switches == @plan.switches_after(@progress)
 
-pub fn Prober.new(probing: Probing, main: Wire) -> Prober {
+pub fn Prober.new(probing: Probing, drill: Drill, main: Wire) -> Prober {
   require probing.timeout <= probing.interval
 
-  claim result.ended == 0 and result.plan.probing == probing and result.plan.main == main.link
+  claim result.progress == Progress {}
+    and result.plan == ProbePlan { main: main.link, probing, drill }
 
   failover = Failover(probing)
   Prober {
     failover,
     probe: failover.probe(main, 0s),
-    plan: proof_only(ProbePlan { main: main.link, probing }),
+    drill,
+    plan: proof_only(ProbePlan { main: main.link, probing, drill }),
   }
 }
 
-// Takes the result of the probe that's under way, and plans the next.
-pub fn Prober.end_probe(edit self, main: Wire) {
-  require @probe.known_at <= max_time
+// When a probe next ends, or the drill starts or ends.
+pub fn Prober.next_time(self) -> Duration {
+  if @drill.duration == 0s { return @probe.known_at }
+
+  match @progress.edges {
+    0 => min(@probe.known_at, @drill.start)
+    1 => min(@probe.known_at, @drill.start + @drill.duration)
+    else => @probe.known_at
+  }
+}
+
+// Takes the next probe's result, or passes the drill's next edge if that's earlier.
+pub fn Prober.advance(edit self, main: Wire) {
+  require @next_time() <= max_time
   proved require main.link == @plan.main
 
-  claim @ended == old @ended + 1 and @plan == old @plan
-  claim @probe.known_at >= old @probe.known_at
+  claim @plan.before(@progress) == old @progress and @plan == old @plan
+  claim @has_reached((old self).next_time())
 
-  before = @failover.link
-  @failover.record(@probe.succeeded)
-  @failover.choose_link()
-  if @failover.link != before {
-    @switches.push(Switch { at: @probe.known_at, to: @failover.link })
+  now = @next_time()
+  if @probe.known_at == now {
+    @failover.record(@probe.succeeded)
+    @probe = @failover.probe(main, @probe.sent_at + @failover.probing.interval)
+    @progress.probes += 1
+  } else {
+    @progress.edges += 1
   }
 
-  @probe = @failover.probe(main, @probe.sent_at + @failover.probing.interval)
-  @ended += 1
+  // A probe that ends in the drill's first microsecond is in the drill, so it can't bring traffic
+  // back just before the drill takes it away.
+  before = @failover.link
+  @failover.choose_link(is_in_drill: @drill.covers(now))
+  if @failover.link != before { @switches.push(Switch { at: now, to: @failover.link }) }
 }
 
-// Whether it has taken no result that wasn't known by `now`, and skipped none from before then.
-pub spec fn Prober.has_reached(self, now: Time) -> Bool {
-  (@ended == 0 or @plan.known_at(@ended - 1) <= now) and now <= @probe.known_at
+// Whether it has done nothing that wasn't due by `now`, and skipped nothing from before then.
+pub spec fn Prober.has_reached(self, now: Duration) -> Bool {
+  @plan.time_of(@progress) <= now <= @next_time()
 }
 
 pub proof fn is_up_to_date(prober: Prober, now: Time) {
   require prober.has_reached(now)
 
-  claim if now < prober.probe.known_at { prober.ended == prober.plan.ended_by(now) }
+  claim if now < prober.next_time() { prober.progress == prober.plan.progress_by(now) }
 }
 
 // What the probes find and where traffic goes, worked out from the scenario alone. Probes are
 // numbered from 0.
-pub data ProbePlan { main: Link, probing: Probing }
+pub data ProbePlan { main: Link, probing: Probing, drill: Drill }
 
 pub spec fn ProbePlan.sent_at(self, number: Size) -> Duration { @probing.interval * number }
 
@@ -93,36 +118,87 @@ pub spec fn ProbePlan.ends_run(self, count: Size, length: Size, outcome: Bool) -
   length <= count and every number in count - length..count { @succeeds(number) == outcome }
 }
 
-pub spec fn ProbePlan.link_after(self, count: Size) -> LinkName {
-  if count == 0 or @ends_run(count, @probing.successes_to_return, true) { return :main }
-  if @ends_run(count, @probing.failures_to_leave, false) {
+pub spec fn ProbePlan.drill_end(self) -> Duration { @drill.start + @drill.duration }
+
+pub spec fn ProbePlan.is_in_drill(self, time: Duration) -> Bool {
+  @drill.start <= time < @drill_end()
+}
+
+// A drill of no length has no edges.
+pub spec fn ProbePlan.progress_by(self, now: Time) -> Progress {
+  edges = Int(@drill.start <= now) + Int(@drill_end() <= now)
+  Progress { probes: @ended_by(now), edges: if @drill.duration == 0s { 0 } else { edges } }
+}
+
+// When the latest of those probes ended, and when the latest of those edges passed.
+spec fn ProbePlan.probed_at(self, progress: Progress) -> Duration {
+  if progress.probes == 0 { 0s } else { @known_at(progress.probes - 1) }
+}
+
+spec fn ProbePlan.edge_at(self, progress: Progress) -> Duration {
+  match progress.edges {
+    0 => 0s
+    1 => @drill.start
+    else => @drill_end()
+  }
+}
+
+pub spec fn ProbePlan.time_of(self, progress: Progress) -> Duration {
+  max(@probed_at(progress), @edge_at(progress))
+}
+
+// Leaves out the latest probe or edge. Within a microsecond, the probes come first.
+pub spec fn ProbePlan.before(self, progress: Progress) -> Progress? {
+  if progress.edges > 0 and @probed_at(progress) <= @edge_at(progress) {
+    return Progress { ..progress, edges: progress.edges - 1 }
+  }
+
+  if progress.probes > 0 { Progress { ..progress, probes: progress.probes - 1 } } else { none }
+}
+
+pub spec fn ProbePlan.link_after(self, progress: Progress) -> LinkName {
+  decreases progress.probes + progress.edges
+
+  before = @before(progress) else return :main
+  if @is_in_drill(@time_of(progress)) { return :standby }
+  if @ends_run(progress.probes, @probing.successes_to_return, true) { return :main }
+  if @ends_run(progress.probes, @probing.failures_to_leave, false) {
     :standby
   } else {
-    @link_after(count - 1)
+    @link_after(before)
   }
 }
 
-pub spec fn ProbePlan.switches_after(self, count: Size) -> [Switch] {
-  if count == 0 { return [] }
-  earlier = @switches_after(count - 1)
-  if @link_after(count) == @link_after(count - 1) { return earlier }
-  earlier + [Switch { at: @known_at(count - 1), to: @link_after(count) }]
+pub spec fn ProbePlan.switches_after(self, progress: Progress) -> [Switch] {
+  decreases progress.probes + progress.edges
+
+  before = @before(progress) else return []
+  earlier = @switches_after(before)
+  if @link_after(progress) == @link_after(before) { return earlier }
+  earlier + [Switch { at: @time_of(progress), to: @link_after(progress) }]
 }
 
-pub spec fn ProbePlan.link_at(self, now: Time) -> LinkName { @link_after(@ended_by(now)) }
+pub spec fn ProbePlan.link_at(self, now: Time) -> LinkName { @link_after(@progress_by(now)) }
 
-pub spec fn ProbePlan.switches_by(self, now: Time) -> [Switch] { @switches_after(@ended_by(now)) }
+pub spec fn ProbePlan.switches_by(self, now: Time) -> [Switch] {
+  @switches_after(@progress_by(now))
+}
 
-// Traffic is never moved back to the main link while that's down.
-pub proof fn returns_to_a_live_link(plan: ProbePlan, count: Size) {
-  claim every switch in plan.switches_after(count) {
-    if switch.to is :main { not is_down(plan.main.outages, switch.at, switch.at) }
+// No probe moves traffic back to the main link while that's down. A drill's end can, since it may
+// come before a probe has found the outage.
+pub proof fn returns_to_a_live_link(plan: ProbePlan, progress: Progress) {
+  claim every switch in plan.switches_after(progress) {
+    ends_drill = plan.drill.duration > 0s and switch.at == plan.drill_end()
+    if switch.to is :main and not ends_drill {
+      not is_down(plan.main.outages, switch.at, switch.at)
+    }
   }
 }
 
-// Traffic never leaves a main link that has no outages and answers in time.
-pub proof fn keeps_a_healthy_link(plan: ProbePlan, count: Size) {
+// Without a drill, traffic never leaves a main link that has no outages and answers in time.
+pub proof fn keeps_a_healthy_link(plan: ProbePlan, progress: Progress) {
   require plan.main.outages.is_empty() and plan.main.delay * 2 <= plan.probing.timeout
+  require plan.drill.duration == 0s
 
-  claim plan.link_after(count) is :main and plan.switches_after(count).is_empty()
+  claim plan.link_after(progress) is :main and plan.switches_after(progress).is_empty()
 }
