@@ -1,11 +1,12 @@
 // Tries the rules in NOTES.md on whole simulations. Each test works its answer out from the
 // scenario and from what a watcher saw, and uses none of the library's helpers.
 
-import ./sketches { Digit, Sketch, busy_time, is_down, watch, watch_scenario }
+import ./branch { call_reports }
+import ./sketches { Digit, DrillSketch, Sketch, busy_time, is_down, watch, watch_scenario }
 import /branchline { Simulation }
 import /network/journal { PacketEvent, Stage }
 import /network/prober { Switch }
-import /scenario { Allowance, Call, Flow, Link, LinkName, Scenario, Time }
+import /scenario { Allowance, Call, Flow, Link, LinkName, Scenario, Time, no_drill }
 import /traffic/listener { CallReport, Gap }
 
 test "each packet is in one place, and the reports count it there" (sketch: Sketch, end: Digit) {
@@ -84,29 +85,77 @@ fn expect_within(allowance: Allowance, sent: [PacketEvent]) {
   }
 }
 
-test "traffic moves just when a run of probes says so" (sketch: Sketch) {
-  run = watch(sketch)
-  (main, probing) = (run.scenario.main, run.scenario.probing)
-  var results = List<Bool>(), expected = List<Switch>()
-  for number in 0..=busy_time / probing.interval {
+// When the router learns each probe's result, and whether it succeeded.
+fn probe_results(scenario: Scenario) -> List<(Duration, Bool)> {
+  (main, probing) = (scenario.main, scenario.probing)
+  List.filled_by(busy_time / probing.interval + 1, number => {
     sent_at = probing.interval * number
     reply_at = sent_at + main.delay * 2
     succeeded = main.delay * 2 <= probing.timeout and not is_down(main, sent_at, reply_at)
-    results.push(succeeded)
+    (if succeeded { reply_at } else { sent_at + probing.timeout }, succeeded)
+  })
+}
 
-    at = if succeeded { reply_at } else { sent_at + probing.timeout }
-    to: LinkName = if succeeded { :main } else { :standby }
+fn may_return(scenario: Scenario, now: Duration) -> Bool {
+  known = probe_results(scenario).filter(((at, _)) => at <= now).map(((_, succeeded)) => succeeded)
+  needed = scenario.probing.successes_to_return
+  known.last_items(needed) == List.filled(needed, true)
+}
+
+// Each time that the probes or the drill send traffic to a link, even if it's there already.
+fn orders(scenario: Scenario) -> List<Switch> {
+  (probing, drill) = (scenario.probing, scenario.drill)
+  drill_end = drill.start + drill.duration
+  var results = List<Bool>(), given = List<Switch>()
+  for (at, succeeded) in probe_results(scenario) {
+    results.push(succeeded)
     needed = if succeeded { probing.successes_to_return } else { probing.failures_to_leave }
     is_run = results.last_items(needed) == List.filled(needed, succeeded)
-    if at <= busy_time and is_run and to != link_at(expected, at) {
-      expected.push(Switch { at, to })
+    if is_run and not (drill.start <= at < drill_end) {
+      given.push(Switch { at, to: if succeeded { :main } else { :standby } })
     }
   }
 
+  if drill.duration > 0s {
+    given.push(Switch { at: drill.start, to: :standby })
+    if may_return(scenario, drill_end) { given.push(Switch { at: drill_end, to: :main }) }
+  }
+
+  given.sorted_by(order => order.at)
+}
+
+test "traffic moves just when a run of probes or the drill says so" (
+  sketch: Sketch,
+  drill: DrillSketch,
+) {
+  var scenario = sketch.scenario()
+  scenario.drill = each(no_drill, drill.drill(scenario))
+  var expected = List<Switch>()
+  for order in orders(scenario) {
+    if order.at <= busy_time and order.to != link_at(expected, order.at) { expected.push(order) }
+  }
+
+  run = watch_scenario(scenario, busy_time)
   expect run.simulation.switches() == expected
   for event in run.events {
     if event.stage is :sent(link) { expect link == link_at(expected, event.at) }
   }
+}
+
+test "a drill changes nothing before its start, nor ever if it has no length" (
+  sketch: Sketch,
+  drill: DrillSketch,
+) {
+  plain = Scenario { ..sketch.scenario(), drill: no_drill }
+  var drilled = Scenario { ..plain, drill: drill.drill(plain) }
+  if each(false, true) { drilled.drill.duration = 0s }
+  end = if drilled.drill.duration == 0s { busy_time } else { drilled.drill.start - 1us }
+  if end < 0s { return }
+
+  (expected, run) = (watch_scenario(plain, end), watch_scenario(drilled, end))
+  expect run.events == expected.events
+  expect run.simulation.switches() == expected.simulation.switches()
+  expect call_reports(run.simulation) == call_reports(expected.simulation)
 }
 
 fn link_at(switches: [Switch], at: Duration) -> LinkName {
@@ -147,7 +196,7 @@ test "the line sends as fast as its link can, and loses just what an outage catc
 test "a busy line keeps its speed, even where a packet takes less than a microsecond" (
   sketch: Sketch,
 ) {
-  var scenario = Scenario { ..sketch.scenario(), calls: [] }
+  var scenario = Scenario { ..sketch.scenario(), calls: [], drill: no_drill }
   speed = scenario.main.bits_per_second * each(1, 1000, 100_000)
   scenario.main = Link { bits_per_second: speed, delay: 5ms }
 

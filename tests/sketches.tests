@@ -3,7 +3,8 @@
 import /branchline { Simulation }
 import /network/journal { PacketEvent }
 import /scenario {
-  Allowance, Call, Interval, Link, Outage, Probing, Scenario, Seed, Time, TrafficClass, Transfer,
+  Allowance, Call, Drill, Interval, Link, Outage, Probing, Scenario, Seed, Time, TrafficClass,
+  Transfer,
 }
 
 pub type Digit = Int where 0 <= it <= 9
@@ -12,6 +13,7 @@ pub data LinkSketch { speed: Digit, delay: Digit, outages: [(Digit, Digit); 3] }
 pub data AllowanceSketch { rate: Digit, burst: Digit }
 pub data ClassSketch { has_priority: Bool, quantum: Digit, limit: Digit }
 pub data FlowSketch { class: Digit, start: Digit, size: Digit }
+pub data DrillSketch { start: Digit, length: Digit, offsets: [Digit; 2] }
 
 pub data CallSketch {
   flow: FlowSketch,
@@ -31,13 +33,14 @@ pub data Sketch {
   calls: [CallSketch; 2],
   transfers: [FlowSketch; 3],
   seed: Seed,
+  drill: DrillSketch?,
 }
 
-// Every outage is over by then, and every phone has stopped sending.
+// Every outage and drill is over by then, and every phone has stopped sending.
 pub const busy_time: Time = 4s
 
 pub fn Sketch.scenario(self) -> Scenario {
-  Scenario {
+  var scenario = Scenario {
     main: @main.link(),
     standby: @standby.link(),
     probing: Probing {
@@ -56,6 +59,29 @@ pub fn Sketch.scenario(self) -> Scenario {
     transfers: List.filled_by(3, index => @transfers[index].transfer(index)),
     seed: @seed,
   }
+
+  if @drill is some(sketch) { scenario.drill = sketch.drill(scenario) }
+  scenario
+}
+
+// It starts and ends as a probe is sent, is answered or times out, or a microsecond from that.
+pub fn DrillSketch.drill(self, scenario: Scenario) -> Drill {
+  (reply, timeout) = (scenario.main.delay * 2, scenario.probing.timeout)
+  offsets: [Duration; 10] = [
+    reply,
+    timeout,
+    0s,
+    reply,
+    timeout,
+    reply - 1us,
+    reply + 1us,
+    timeout - 1us,
+    timeout + 1us,
+    1us,
+  ]
+  start = max(@start * 200ms + offsets[@offsets[0]], 0s)
+  end = max(@start * 200ms + @length * 100ms + offsets[@offsets[1]], start)
+  Drill { start, duration: end - start }
 }
 
 fn AllowanceSketch.allowance(self) -> Allowance {
