@@ -6,7 +6,7 @@ import ./branch {
 import ./sketches { watch_scenario }
 import /branchline { Simulation }
 import /network/prober { Switch }
-import /scenario { Call, Drill, LinkName, Outage, Patience, Scenario, Time }
+import /scenario { Call, Drill, LinkName, Outage, Patience, Scenario, Time, max_time }
 import /traffic/listener { CallReport, Gap }
 
 fn branch_with_drill(start: Time = 10s, duration: Time = 20s) -> Scenario {
@@ -157,4 +157,13 @@ test "a probe that fails in the microsecond of a drill's end keeps traffic on th
 
 test "a drill's end can return traffic into an outage that no probe has found yet" {
   expect moves_with_outage(29.5s, 10s) == [10s, 30s, 31.5s, 42.02s]
+}
+
+test "a drill can start as late, and last as long, as any time" {
+  start: Time = each(0s, 1us, max_time)
+  var scenario = branch_with_drill(start, max_time)
+  scenario.probing.interval = max_time / 10
+
+  times = run(scenario, max_time).switches().map(switch => switch.at)
+  expect times == if start == 0s { [start, max_time] } else { [start] }
 }

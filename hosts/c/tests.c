@@ -226,6 +226,29 @@ static void test_a_patience_counts_only_if_it_is_given(void) {
   assert(made.failed.silence_over_window.call == 1);
 }
 
+static void test_a_drill_cuts_a_call_and_leaves_the_other_clear(void) {
+  branchline_Call calls[] = {minute_call, minute_call};
+  branchline_Scenario scenario = office;
+  scenario.calls = (branchline_CallList){.data = calls, .size = 2};
+  scenario.standby.call_budget = (branchline_IntOrNone){.is_some = true, .value = 80000};
+  scenario.drill = (branchline_Drill){.start = 10 * SECONDS, .duration = 20 * SECONDS};
+  branchline_Simulation simulation = start(&scenario);
+  branchline_Simulation_run_until(&simulation, 120 * SECONDS);
+
+  branchline_SwitchList switches = branchline_Simulation_switches(&simulation);
+  assert(switches.size == 2);
+  assert(switches.data[0].at == 10 * SECONDS && switches.data[1].at == 30 * SECONDS);
+  branchline_drop_SwitchList(&switches);
+
+  branchline_CallReport kept = branchline_Simulation_call_report(&simulation, 0).value;
+  assert(kept.outcome.kind == branchline_Outcome_completed && kept.gaps.size == 0);
+  branchline_drop_CallReport(&kept);
+
+  branchline_Outcome outcome = outcome_of(&simulation, 1);
+  assert(outcome.kind == branchline_Outcome_cut && outcome.cut == 10 * SECONDS);
+  branchline_drop_Simulation(&simulation);
+}
+
 static void expect_out_of_range(const branchline_Scenario *scenario, const char *type_name) {
   int status = branchline_TRY(NULL, branchline_Simulation_new(scenario));
   assert(status == branchline_PANICKED);
@@ -240,6 +263,10 @@ static void test_a_number_out_of_range_stops_the_call(void) {
   scenario = office;
   scenario.main.call_budget = (branchline_IntOrNone){.is_some = true, .value = -1};
   expect_out_of_range(&scenario, "CallBudget");
+
+  scenario = office;
+  scenario.drill.duration = -1;
+  expect_out_of_range(&scenario, "Time");
 
   branchline_Call call = minute_call;
   call.rank = -1;
@@ -263,6 +290,7 @@ int main(void) {
   test_a_standby_allowance_counts_only_if_it_is_given();
   test_each_way_that_a_call_ends();
   test_a_patience_counts_only_if_it_is_given();
+  test_a_drill_cuts_a_call_and_leaves_the_other_clear();
   test_a_number_out_of_range_stops_the_call();
   puts("The C tests passed.");
 }
