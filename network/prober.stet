@@ -21,7 +21,10 @@ pub type Prober {
   pub readonly plan: ProofOnly<ProbePlan>,
 }
   claim @failover.probing == @plan.probing and @plan.probing.timeout <= @plan.probing.interval
-  claim @drill == @plan.drill
+  claim @drill == @plan.drill and @progress.edges <= if @drill.duration == 0s { 0 } else { 2 }
+  // Probes and edges are taken in order of time, and the probes first.
+  claim @plan.time_of(@progress) <= @next_time()
+  claim if @progress.edges > 0 { @plan.edge_at(@progress) < @probe.known_at }
   claim @probe.sent_at == @plan.sent_at(@progress.probes)
   claim @probe.known_at == @plan.known_at(@progress.probes)
     and @probe.succeeded == @plan.succeeds(@progress.probes)
