@@ -71,6 +71,11 @@ pub type Simulation {
       0s <= event.at <= @clock and link == @prober.plan.link_at(event.at)
     }
   }
+  // No packet begins to be sent on the main link during a drill.
+  claim every event in @history() {
+    drill = @scenario.drill
+    if drill.start <= event.at < drill.start + drill.duration { event.stage is not :sent(:main) }
+  }
   // While others wait, the priority traffic on a link never exceeds that link's allowance.
   claim every link: LinkName {
     keeps_to_allowance(@history(), @scenario.classes, :only(link), @scenario.allowance_on(link))

@@ -3,7 +3,7 @@
 
 import ./failover { Failover, Probe }
 import ./wire { Wire, is_down }
-import /scenario { Drill, Link, LinkName, Probing, Time, max_time }
+import /scenario { Drill, Link, LinkName, Probing, Time, max_time, no_drill }
 
 // Traffic moved from one link to the other.
 pub data Switch { at: Duration, to: LinkName }
@@ -32,6 +32,10 @@ pub type Prober {
   claim every number, succeeded in @failover.history { succeeded == @plan.succeeds(number) }
   claim @failover.link == @plan.link_after(@progress)
     and @switches == @plan.switches_after(@progress)
+  // Traffic returns only after the required run of successful probes, even from a drill.
+  claim every switch in @switches {
+    0s <= switch.at <= max_time and if switch.to is :main { @plan.may_return(switch.at) }
+  }
 
 pub fn Prober.new(probing: Probing, drill: Drill, main: Wire) -> Prober {
   require probing.timeout <= probing.interval
@@ -187,6 +191,43 @@ pub spec fn ProbePlan.switches_by(self, now: Time) -> [Switch] {
   @switches_after(@progress_by(now))
 }
 
+// Whether no drill is on, and the latest probes to have ended are the required run of successes.
+pub spec fn ProbePlan.may_return(self, now: Time) -> Bool {
+  not @is_in_drill(now) and @ends_run(@ended_by(now), @probing.successes_to_return, true)
+}
+
+// A drill keeps traffic on the standby link throughout, and afterward only for want of that run.
+pub proof fn drill_holds_traffic(plan: ProbePlan, now: Time) {
+  require plan.probing.timeout <= plan.probing.interval
+
+  claim if plan.is_in_drill(now) { plan.link_at(now) is :standby }
+  claim if plan.may_return(now) { plan.link_at(now) is :main }
+}
+
+// A drill changes no move before its start, nor ever if it has no length.
+pub proof fn drill_waits_for_its_start(plan: ProbePlan, now: Time) {
+  require plan.probing.timeout <= plan.probing.interval
+  require now < plan.drill.start or plan.drill.duration == 0s
+
+  spec plain = ProbePlan { ..plan, drill: no_drill }
+  claim plan.link_at(now) == plain.link_at(now) and plan.switches_by(now) == plain.switches_by(now)
+
+  probes_decide_alone(plan, plan.progress_by(now))
+}
+
+proof fn probes_decide_alone(plan: ProbePlan, progress: Progress) {
+  require plan.probing.timeout <= plan.probing.interval and progress.edges == 0
+  require plan.probed_at(progress) < plan.drill.start or plan.drill.duration == 0s
+
+  spec plain = ProbePlan { ..plan, drill: no_drill }
+  claim plan.link_after(progress) == plain.link_after(progress)
+  claim plan.switches_after(progress) == plain.switches_after(progress)
+
+  decreases progress.probes
+
+  if plan.before(progress) is some(before) { probes_decide_alone(plan, before) }
+}
+
 // No probe moves traffic back to the main link while that's down. A drill's end can, since it may
 // come before a probe has found the outage.
 pub proof fn returns_to_a_live_link(plan: ProbePlan, progress: Progress) {
@@ -198,10 +239,15 @@ pub proof fn returns_to_a_live_link(plan: ProbePlan, progress: Progress) {
   }
 }
 
-// Without a drill, traffic never leaves a main link that has no outages and answers in time.
+// Only a drill takes traffic off a main link that has no outages and answers in time.
 pub proof fn keeps_a_healthy_link(plan: ProbePlan, progress: Progress) {
   require plan.main.outages.is_empty() and plan.main.delay * 2 <= plan.probing.timeout
-  require plan.drill.duration == 0s
 
-  claim plan.link_after(progress) is :main and plan.switches_after(progress).is_empty()
+  claim every switch in plan.switches_after(progress) {
+    if switch.to is :standby { plan.is_in_drill(switch.at) }
+  }
+
+  claim if plan.drill.duration == 0s {
+    plan.link_after(progress) is :main and plan.switches_after(progress).is_empty()
+  }
 }
