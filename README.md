@@ -1,6 +1,6 @@
 # branchline
 
-A library for C that tells you whether calls will survive when a branch office falls back to its spare connection. You give it two links, traffic classes, calls, transfers and outages. It queues each packet, shares the line by priority and deficit round robin, slows senders down after losses as TCP Reno does, and moves between the links as its probes fail and succeed. It admits only the calls that fit a link's budget, and lets callers hang up when they've heard too much silence. It returns delays, transfer times, the gaps that a caller would hear, and which calls survived.
+A library for C that tells you whether calls will survive when a branch office falls back to its spare connection. You give it two links, traffic classes, calls, transfers and outages. It queues each packet, shares the line by priority and deficit round robin, slows senders down after losses as TCP Reno does, and moves between the links as its probes fail and succeed, or for a drill. It admits only the calls that fit a link's budget, and lets callers hang up when they've heard too much silence. It returns delays, transfer times, the gaps that a caller would hear, and which calls survived.
 
 It uses no devices, files or clock, and draws the phones' jitter from the scenario's seed, so a scenario always gives the same results. It models the crowded direction of the line, and NOTES.md has its other assumptions.
 
@@ -127,6 +127,15 @@ Jitter uses up playout delay, since a packet that's offered late is played no la
 
 **Give the standby link its own allowance.** Without `standby_allowance`, both links share `priority_allowance` and its credit, and one that suits the main link can starve the tellers on the standby. Beside 13 calls on 1 Mbit/s, 2,000 bytes take 40 s with a shared 2 Mbit/s, and 87 ms with a standby allowance of 400 kbit/s. The calls pay for that, since only five fit in it.
 
+**Write a rehearsal as a drill, and not as an outage.** A drill moves traffic to the standby link at its start, even if that's down, and the move loses no packet. A scenario can have one, and one that's left zeroed does nothing. With this in place of the outage in the program above, the call has no gap:
+
+```c
+scenario.drill = (branchline_Drill){.start = 10000 * MS, .duration = 20000 * MS};
+```
+
+- **The standby link's budget can cut calls in a drill,** just as in a real fall back. Those that don't fit are cut at its start, new ones can be blocked until traffic returns, and neither comes back. The standby link's speed and allowance apply too.
+- **Traffic can stay on the standby link after the drill's end.** It returns then only if the latest `successes_to_return` probes have all succeeded, and otherwise as soon as they have. So one failed probe near the end delays it, and so does a drill that ends before that many probes have. `switches` says when it really returned.
+
 **Transfer times have two faults:**
 - There's no handshake, so a request is about a round trip quicker than on a new TCP connection.
 - Many transfers that start in one microsecond stay in step, and take far longer. Of 1,000 requests of 20,000 bytes on 20 Mbit/s, the slowest takes 11 minutes if they start together, and 15 s if they start 1 ms apart. Spread their starts as they would really come. A microsecond apart isn't enough.
@@ -137,7 +146,8 @@ These hold of the simulation that C calls, for every scenario and however it's r
 - **No packet goes missing.** In every class report, the packets offered equal those delivered, dropped, queued and in flight, and each count agrees with the history. The last two are counted from the real queues and links. The proof counts packets, so that each one keeps its identity and its place in the queue is only tested.
 - **Resent bytes count once.** A transfer's progress is the bytes before the first one that hasn't been delivered, and it's reported as finished just when they all have. A second copy of a packet changes nothing at the far end. How long it took is only tested.
 - **Priority traffic keeps to each link's allowance, however often traffic moves.** In any stretch of time, the priority packets that begin to be sent on a link while another class waits come to at most that link's burst plus its rate for that time. Without a standby allowance, that's true of both links' packets together.
-- **Traffic returns to the main link just when the required run of successful probes is complete,** and leaves it just when the run of failures is. That covers when each probe is sent, whether it succeeds, given the scenario's outages, and when the router knows. It's true of `active_link` and `switches` after each run, and of the link that each packet is sent on. Traffic never returns to a link that's down at that moment, and never leaves a main link that has no outages and answers in time.
+- **Traffic returns to the main link just when the latest probes are the required run of successes and no drill is on,** and leaves it just when the run of failures is complete or a drill starts. That covers when each probe is sent, whether it succeeds, given the scenario's outages, and when the router knows. It's true of `active_link` and `switches` after each run, and of the link that each packet is sent on. Except at a drill's end, traffic never returns to a link that's down at that moment. Only a drill takes it off a main link that has no outages and answers in time.
+- **No packet begins to be sent on the main link during a drill.** A drill changes neither the link in use nor the moves before its start, nor ever if it has no length. That it changes no other result then is only tested.
 - **Busy classes share the line in proportion to their quanta.** While two round robin classes both have packets queued, neither gets ahead of the other by as much as one round plus a 1,500-byte packet for each. No time passes while a packet waits and the line is free. Each packet has the line to itself for as long as its link's speed needs, to within a microsecond. That those fractions don't add up is only tested.
 - **A call's gaps are exactly the speech that wasn't delivered in time to be played.** Neighboring gaps are joined, and `packets_due`, `packets_missed`, `silence` and `longest_gap` are exact. That holds with any jitter, and for a call that's blocked, cut or hung up it covers just the packets that were to be played before then. That the phone offers each packet, and at the time that was drawn for it, is only tested.
 - **The calls in progress never need more than the budget of the link in use,** after each run, whenever time passes, and whenever a phone speaks.
@@ -146,7 +156,7 @@ These hold of the simulation that C calls, for every scenario and however it's r
 - **A scenario is refused only if it contradicts itself,** in one of the five ways that `Problem` lists, and then it always is. The problem that's reported is a real one, of the call or transfer that it names.
 
 These are proved of one part alone:
-- **Applying a budget blocks or cuts no call that would fit beside those kept ahead of it,** by rank, then start, then position. That it's the right link's budget, that it's applied only after that microsecond's probes, completions and hang-ups, and that nothing else blocks or cuts a call are only tested.
+- **Applying a budget blocks or cuts no call that would fit beside those kept ahead of it,** by rank, then start, then position. That it's the right link's budget, that it's applied only after that microsecond's moves, completions and hang-ups, and that nothing else blocks or cuts a call are only tested.
 - **A sender sends only when its window has room.** A timeout shrinks that to one packet. Finding that any packet was lost shrinks it to half or less, or to two packets, unless it has slowed down since it sent that packet. No other acknowledgment shrinks it, and only an acknowledgment makes it grow. It takes as arrived just what the acknowledgments say, and the far end vouches for nothing that it lacks. That it's given the right acknowledgments and timeouts is only tested.
 - **A sender's deadline is looked at only when the next reply and the next arrival are both later.** That the links give their earliest first is only tested.
 - **The next priority packet goes first whenever its link has credit for it.** Credit starts at a whole burst, and builds up at the allowance's full rate. A link with its own credit never pays for the other's packets.
@@ -165,7 +175,7 @@ The tests in tests/ generate small, crowded scenarios, and work out the right an
 - queues.tests compares each drop and each choice of a packet with those of plain queues.
 - calls.tests compares each call's outcome and report with a plain switchboard's, and checks that phones stop with their calls.
 
-jitter.tests, allowances.tests, budgets.tests and patience.tests have the owner's worked examples, and test/hosts.sh runs the C programs.
+jitter.tests, allowances.tests, budgets.tests, patience.tests and drills.tests have the owner's worked examples, and test/hosts.sh runs the C programs.
 
 ## What's checked at run time
 The range of each number is checked as it comes in from C. Each step checks that the clock doesn't go back, and the proofs above rely on that. Internal indexes and counts have run-time checks too, so the library isn't proved never to panic, nor that a run ends.
