@@ -141,30 +141,36 @@ scenario.drill = (branchline_Drill){.start = 10000 * MS, .duration = 20000 * MS}
 - Many transfers that start in one microsecond stay in step, and take far longer. Of 1,000 requests of 20,000 bytes on 20 Mbit/s, the slowest takes 11 minutes if they start together, and 15 s if they start 1 ms apart. Spread their starts as they would really come. A microsecond apart isn't enough.
 
 ## What's proved
-These hold of the simulation that C calls, for every scenario and however it's run, as long as its calls return. They're claimed of the *history*, which is all that has happened to each packet. It's proved that a watcher is told just that history, once and in order. The claims take each packet's word for its class and its size, and that those are its call's or its transfer's is only tested. The claims are in branchline.stet, and most of their terms are in network/history.stet, network/prober.stet, and listener.stet, patience.stet and switchboard.stet in traffic/.
+These hold of the simulation that C calls, for every scenario and however it's run, as long as the library's functions return. They're about the *history*: the record of each packet being queued, sent, delivered or dropped. It's proved that `watch_until` reports each event of its run once and in order.
 
-- **No packet goes missing.** In every class report, the packets offered equal those delivered, dropped, queued and in flight, and each count agrees with the history. The last two are counted from the real queues and links. The proof counts packets, so that each one keeps its identity and its place in the queue is only tested.
-- **Resent bytes count once.** A transfer's progress is the bytes before the first one that hasn't been delivered, and it's reported as finished just when they all have. A second copy of a packet changes nothing at the far end. How long it took is only tested.
-- **Priority traffic keeps to each link's allowance, however often traffic moves.** In any stretch of time, the priority packets that begin to be sent on a link while another class waits come to at most that link's burst plus its rate for that time. Without a standby allowance, that's true of both links' packets together.
-- **Traffic returns to the main link just when the latest probes are the required run of successes and no drill is on,** and leaves it just when the run of failures is complete or a drill starts. That covers when each probe is sent, whether it succeeds, given the scenario's outages, and when the router knows. It's true of `active_link` and `switches` after each run, and of the link that each packet is sent on. Except at a drill's end, traffic never returns to a link that's down at that moment. Only a drill takes it off a main link that has no outages and answers in time.
-- **No packet begins to be sent on the main link during a drill.** A drill changes neither the link in use nor the moves before its start, nor ever if it has no length. That it changes no other result then is only tested.
-- **Busy classes share the line in proportion to their quanta.** While two round robin classes both have packets queued, neither gets ahead of the other by as much as one round plus a 1,500-byte packet for each. No time passes while a packet waits and the line is free. Each packet has the line to itself for as long as its link's speed needs, to within a microsecond. That those fractions don't add up is only tested.
-- **A call's gaps are exactly the speech that wasn't delivered in time to be played.** Neighboring gaps are joined, and `packets_due`, `packets_missed`, `silence` and `longest_gap` are exact. That holds with any jitter, and for a call that's blocked, cut or hung up it covers just the packets that were to be played before then. That the phone offers each packet, and at the time that was drawn for it, is only tested.
+The rules rely on two things that are only tested: that each packet has the class, size and number that its call or transfer should give it, and that a packet arrives when it's due.
+
+- **No packet goes missing.** In every class report, the packets offered equal those delivered, dropped, queued and in flight, and each count agrees with the history. The last two are counted from the real queues and links. Only the counts are proved. That each packet keeps its identity and its place in the queue is only tested.
+- **Resent bytes count once.** A transfer's progress is the bytes before the first one that hasn't been delivered, and it's reported as finished just when they all have. A second copy of a packet changes nothing at the far end. How long the transfer took is only tested.
+- **Priority traffic keeps to each link's allowance while a round robin class waits,** however often traffic moves. In any stretch of time, the priority packets that go ahead of such a class on a link come to at most that link's burst plus its rate for that time. Without a standby allowance, that's true of both links' packets together. The allowance doesn't protect one priority class from another.
+- **Traffic returns to the main link just when the latest probes are the required run of successes and no drill is on,** and leaves it just when the run of failures is complete or a drill starts. That covers when each probe is sent, whether it succeeds, and when the router knows. It's true of `active_link` and `switches` after each run, and of the link that each packet is sent on.
+- **Traffic never returns to a main link that's down at that moment, except at a drill's end.** Only a drill takes it off a main link that has no outages and answers in time.
+- **No packet begins to be sent on the main link during a drill.** A drill changes no move before its start, and one of no length changes none at all. That the other results are unchanged in those two cases is only tested.
+- **Busy classes share the line in proportion to their quanta.** While two round robin classes both have packets queued, neither gets ahead of the other by as much as one round plus a 1,500-byte packet for each.
+- **A call's gaps are exactly the speech that wasn't delivered in time to be played,** with any jitter. Neighboring gaps are joined, and `packets_due`, `packets_missed`, `silence` and `longest_gap` are exact. For a call that's blocked, cut or hung up, they cover just the packets that were to be played before then. That the phone offers each packet, at the time that was drawn for it, is only tested.
 - **The calls in progress never need more than the budget of the link in use,** after each run, whenever time passes, and whenever a phone speaks.
-- **Every call has one outcome, which never changes once it has ended.** After each run, every call whose start has come has started, and none is still in progress at the end of its duration. A call is completed only at that end, blocked only at its start, and cut only in between. `outcome_report` counts just those outcomes. That a call offers no packet once it's blocked, cut or hung up is only tested.
-- **A caller hangs up just when the reported gaps say so:** at the first microsecond in which they cover the patience's silence, unless the call has ended by then. A call that reaches its end in that microsecond is completed, and one that would be cut in it has hung up.
-- **A scenario is refused only if it contradicts itself,** in one of the five ways that `Problem` lists, and then it always is. The problem that's reported is a real one, of the call or transfer that it names.
+- **Every call has one outcome, which never changes once it has ended.** After each run, every call whose start has come has started or been blocked, and none is still in progress at the end of its duration. A call is completed only at that end, blocked only at its start, and cut only in between. `outcome_report` counts just those outcomes. That a call offers no packet once it's blocked, cut or hung up is only tested.
+- **A caller hangs up just when the reported gaps say so:** at the first microsecond in which they fill the patience's `silence` within its `window`, unless the call has ended by then. A call that reaches its end in that microsecond is completed, and one that would be cut in it has hung up.
+- **A scenario is refused just when it contradicts itself,** in one of the five ways that `Problem` lists. The problem that's reported is a real one, of the call or transfer that it names. A number that's out of range isn't a `Problem`: it aborts the process, unless you use `branchline_TRY`.
 
-These are proved of one part alone:
-- **Applying a budget blocks or cuts no call that would fit beside those kept ahead of it,** by rank, then start, then position. That it's the right link's budget, that it's applied only after that microsecond's moves, completions and hang-ups, and that nothing else blocks or cuts a call are only tested.
-- **A sender sends only when its window has room.** A timeout shrinks that to one packet. Finding that any packet was lost shrinks it to half or less, or to two packets, unless it has slowed down since it sent that packet. No other acknowledgment shrinks it, and only an acknowledgment makes it grow. It takes as arrived just what the acknowledgments say, and the far end vouches for nothing that it lacks. That it's given the right acknowledgments and timeouts is only tested.
-- **A sender's deadline is looked at only when the next reply and the next arrival are both later.** That the links give their earliest first is only tested.
-- **The next priority packet goes first whenever its link has credit for it.** Credit starts at a whole burst, and builds up at the allowance's full rate. A link with its own credit never pays for the other's packets.
+Each of these is proved of one part of the library. That the simulation uses the part correctly is only tested.
+- **Applying a budget blocks or cuts no call that would fit beside those kept ahead of it,** by rank, then start, then position. It's only tested that the right link's budget is applied, that this comes after that microsecond's moves, completions and hang-ups, and that nothing else blocks or cuts a call.
+- **A sender slows down after a loss.** It sends only when there's room in its *window*, which is how many packets it may have unacknowledged. A timeout shrinks the window to one packet. Finding a lost packet shrinks it to half or less, or to two packets, unless the sender has slowed down since it sent that one. No other acknowledgment shrinks it, and only an acknowledgment makes it grow. That it does grow, and how quickly, is only tested.
+- **A sender takes as arrived just what its acknowledgments say,** and the far end acknowledges nothing that it lacks. Its deadline is checked only after the acknowledgments that are due by then.
+- **The next priority packet goes first whenever its link's allowance has credit for it.** That's the packet at the front of the first priority class that has any queued. Credit starts at a whole burst, and builds up at the allowance's full rate. A link with its own credit never pays for the other's packets.
+- **Each packet has the line to itself for as long as its link's speed needs,** to within a microsecond, and the line isn't then left idle while a packet waits. It's only tested that the rounding doesn't add up, and that the line is free at time 0.
+- **A packet that's sent is due after its link's delay,** and is lost just if an outage of that link touches its journey.
 - **The time that's drawn for a phone's packet is never early, and is late by at most the jitter,** however long the call. In a scenario that's accepted, it's before the next packet's.
 - **To choose a packet, the turn goes round the classes at most once,** however small their quanta are.
-- **A packet that's sent is given its link's delay,** and is marked as lost just if an outage of that link touches its journey. That it then arrives on time is only tested.
 
 The proofs of `watch_until` use two watchers, one that does nothing and one that keeps each event. They can't see your C function, which must not use the simulation.
+
+The main claims are in branchline.stet. Most of their terms are in network/history.stet, network/prober.stet, and listener.stet, patience.stet and switchboard.stet in traffic/.
 
 ## What's only tested
 Besides what's named above, these are only tested: the reported delays, when a queue is full, the order of events within a microsecond, the timing and loss of acknowledgments, a sender's timeouts and what it resends, that transfers finish, that running in steps changes nothing, and that ranks, and budgets and patience that are never used up, change nothing. So is the draw: that it's even, what it depends on, and that calls and seeds don't share a pattern.
