@@ -99,9 +99,24 @@ A day with 1,000 calls, 100,000 teller requests and a 50 GB backup is 50 million
 **Size each link's budget to fit within its allowance.** A budget only counts calls, and reserves nothing for them, so one that's too large admits calls that then break up.
 - A call needs its packet's bits per interval, which is 80,000 bit/s for 200 bytes every 20 ms. Make the budget no more than the rate of that link's allowance, less any transfers that have priority, since they use the allowance and not the budget. Calls in other classes use the budget and not the allowance.
 - Keep it below the link's speed too, by as much as the tellers need.
-- Give the burst at least a packet for each call that fits, and the queue two, since jitter bunches them.
 
-Here twelve calls of a minute, with 19,999 µs of jitter and a patience of 3 s in 10 s, run beside a backup. The main link fails after 10 s, and they fall back to 1 Mbit/s. The standby allowance is 400 kbit/s, and 1.5 s is lost before traffic moves:
+**Give the burst and the queue the same room for each call: two packets, plus as many as it offers while the slower link sends 1,500 bytes,** rounded up. Jitter can bring two together, and more pile up behind another class's packet, which is never interrupted. For 200 bytes every 20 ms, each call needs:
+
+| Slower link | Time to send 1,500 bytes | Queue | Burst |
+|-|-|-|-|
+| 600 kbit/s or more | Up to 20 ms | 3 | 600 |
+| 512 kbit/s | 23.4 ms | 4 | 800 |
+| 256 kbit/s | 46.9 ms | 5 | 1,000 |
+
+Multiply by the most calls that are in progress at once, on either link, and give each link's allowance that burst. A call that's cut goes on counting, since the packets that it has offered still use the queue and the credit. If the calls differ, size the burst for the largest packet and the shortest interval, and let the queue hold a whole burst of the smallest packets.
+
+Calls that are sized like this have no gap, even if they need the whole allowance. That assumes:
+- **Enough playout delay.** It has to cover the call's jitter, the longer of the links' delays, and the time that the slower link takes to send 1,500 bytes and two of the largest packets for each call that you counted. For one call on 256 kbit/s, with 20 ms of jitter and a delay of 40 ms, that's 120 ms.
+- **Calls that fit.** Those in progress need no more than the link's speed, or the rate of its allowance. The budgets above see to that.
+- **No other priority traffic.** The calls are all in one priority class, and no transfer has priority.
+- **Healthy links.** Neither has an outage. There can be a drill, on a standby link that's no quicker than the main one.
+
+The rule is for the worst case, so less often does. Here twelve calls of a minute, with 19,999 µs of jitter and a patience of 3 s in 10 s, run beside a backup. The main link fails after 10 s, and they fall back to 1 Mbit/s. The standby allowance is 400 kbit/s, and 1.5 s is lost before traffic moves:
 
 | Standby budget | Burst | Queue | Calls kept | What each hears |
 |-|-|-|-|-|
@@ -180,6 +195,8 @@ The tests in tests/ generate small, crowded scenarios, and work out the right an
 - senders.tests compares each packet that a transfer offers, and its time, with a plain sender's.
 - queues.tests compares each drop and each choice of a packet with those of plain queues.
 - calls.tests compares each call's outcome and report with a plain switchboard's, and checks that phones stop with their calls.
+
+The rule for the burst and the queue is only tested too. sizing.tests follows it in 2,000 drawn studies on links of 64 kbit/s to 10 Mbit/s, with no allowance or playout delay to spare.
 
 jitter.tests, allowances.tests, budgets.tests, patience.tests and drills.tests have the owner's worked examples, and test/hosts.sh runs the C programs.
 

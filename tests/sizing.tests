@@ -10,14 +10,29 @@ import /traffic/outcome { Outcome }
 
 data Room { burst_bytes: Size, queue_limit: Size }
 
-// This has to say what README.md does.
+// These two have to say what README.md does.
 fn advised_room(scenario: Scenario, call_count: Size) -> Room {
-  largest = scenario.calls.map(call => call.packet_bytes).max() else panic("no calls")
-  Room { burst_bytes: call_count * largest, queue_limit: call_count * 2 }
+  sizes = scenario.calls.map(call => call.packet_bytes)
+  interval = scenario.calls.map(call => call.packet_interval).min() else panic("no calls")
+  packets_each = 2 + sending_time(scenario, 1500).micros().ceil_div(interval.micros())
+  burst_bytes = call_count * packets_each * largest_packet(scenario)
+  Room { burst_bytes, queue_limit: burst_bytes.ceil_div(sizes.min() else panic("no calls")) }
 }
 
-// README.md doesn't say how long a packet can wait, so this is generous.
-fn advised_wait(_scenario: Scenario, _call_count: Size) -> Duration { 20s }
+// What the playout delay needs beyond the jitter and the longer of the links' delays.
+fn advised_wait(scenario: Scenario, call_count: Size) -> Duration {
+  sending_time(scenario, 1500 + call_count * 2 * largest_packet(scenario))
+}
+
+fn largest_packet(scenario: Scenario) -> PacketBytes {
+  scenario.calls.map(call => call.packet_bytes).max() else panic("no calls")
+}
+
+// On the slower link, rounded up.
+fn sending_time(scenario: Scenario, bytes: Size) -> Duration {
+  speed = min(scenario.main.bits_per_second, scenario.standby.bits_per_second)
+  (bytes * 8_000_000).ceil_div(speed) * 1us
+}
 
 // The calls need the standby link's whole allowance, beside a backup.
 fn rehearsal(speed: LinkSpeed, call_count: Size) -> Scenario {
@@ -47,9 +62,16 @@ test "too small a burst or queue breaks up calls that fit their budget" {
 }
 
 test "a few calls on a slow link have no gap, when they're sized as README.md says" {
-  (speed, call_count) = each((800_000, 1), (512_000, 2), (256_000, 1))
+  (speed, call_count, room) = each(
+    (800_000, 1, Room { burst_bytes: 600, queue_limit: 3 }),
+    (512_000, 2, Room { burst_bytes: 1600, queue_limit: 8 }),
+    (256_000, 1, Room { burst_bytes: 1000, queue_limit: 5 }),
+  )
   scenario = rehearsal(speed, call_count)
-  sized = with_standby_room(scenario, advised_room(scenario, call_count))
+  expect advised_room(scenario, call_count) == room
+  expect 19_999us + 40ms + advised_wait(scenario, call_count) <= usual_call.playout_delay
+
+  sized = with_standby_room(scenario, room)
   expect missed(sized) == List.filled(call_count, 0)
   expect outcomes(run(sized)) == List.filled(call_count, Outcome.completed(1m))
 }
@@ -174,12 +196,10 @@ fn sized_as_advised(take scenario: Scenario, end: Time) -> Scenario {
   scenario
 }
 
-test "in any study on healthy links, calls that are sized as README.md says have no gap" (
-  seed: Seed,
-) {
+test "on any healthy links, calls that are sized as README.md says have no gap" (seed: Seed) {
   var rng = random.new(seed)
   end: Time = 1m
-  for _ in 0..5 {
+  for _ in 0..10 {
     scenario = sized_as_advised(drawn_study(edit rng), end)
     expect missed(scenario, end) == List.filled(scenario.calls.size, 0)
   }
