@@ -5,6 +5,7 @@ import ./branchline { Simulation }
 import ./network/bucket { capacity }
 import ./network/journal { PacketEvent }
 import ./network/packet { Packet, microbits_per_byte }
+import ./network/prober { ProbePlan, keeps_a_healthy_link }
 import ./network/scheduler { Scheduler }
 import ./scenario { LinkName, Scenario, Time }
 import ./traffic/phone { offer_time }
@@ -34,6 +35,18 @@ pub proof fn speech_stays_in_order(scenario: Scenario, position: Size, earlier: 
 
   claim offer_time(call, scenario.seed, position, earlier)
     < offer_time(call, scenario.seed, position, later)
+}
+
+// In a scenario that's accepted, only a drill takes traffic off a main link that has no outages.
+pub proof fn leaves_only_for_a_reason(scenario: Scenario, now: Time) {
+  require scenario.is_valid() and scenario.main.outages.is_empty()
+
+  spec plan = ProbePlan { main: scenario.main, probing: scenario.probing, drill: scenario.drill }
+  claim every switch in plan.switches_by(now) {
+    if switch.to is :standby { plan.is_in_drill(switch.at) }
+  }
+
+  keeps_a_healthy_link(plan, plan.progress_by(now))
 }
 
 pub type Step = enqueue(Packet) | dequeue(LinkName) | wait_until(Time)
