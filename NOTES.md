@@ -12,12 +12,14 @@
 6. A sender slows down after a loss.
 7. A call's gaps are exactly the speech that didn't arrive in time to be played. For a call that's blocked, cut or hung up, that's just the speech that was to be played before then.
 8. A scenario with its seed always gives the same results, however it's run.
-9. A C program that leaves the jitter, the seed, the standby allowance, the budgets, the ranks, the patience and the drill zeroed gets exactly the results that it got before there were such settings, once it's recompiled. A budget that's never exceeded and a patience that never runs out change nothing either.
+9. A C program that leaves the jitter, the seed, the standby allowance, the budgets, the ranks, the patience and the drill zeroed gets exactly the results that it got before there were such settings, once it's recompiled. The one exception is a scenario that rule 15 refuses. A budget that's never exceeded and a patience that never runs out change nothing either.
 10. Once the budget has been applied in a microsecond, the calls in progress never need more than the budget of the link in use. No call is blocked or cut that would fit beside those kept ahead of it.
 11. Every call has just one outcome, which never changes once it has ended.
 12. A caller hangs up just when the reported gaps say so.
 13. No packet begins to be sent on the main link during a drill.
 14. A drill changes nothing before its start.
+15. A scenario in which no probe could ever succeed is refused: one whose probe timeout is shorter than the main link's round trip, which is twice its delay. So only a drill takes traffic off a main link that has no outages.
+16. Calls that are sized as README.md says have no gap on a healthy link.
 
 ## Other rules
 - "Others wait" means that a class without priority has a packet queued when the next packet is chosen. At other times, priority traffic can use the whole line, and that doesn't count toward its allowance.
@@ -31,6 +33,7 @@
 - Only the crowded direction is queued. Acknowledgments and probes take the link's delay and are lost in its outages, but use no capacity and aren't counted as packets.
 - A packet that has begun to be sent is never interrupted, by priority traffic or by a move between the links.
 - Both links use the same queues. Queued packets go by the new link after a move, and those in flight finish on the old one.
+- A probe timeout that's too short is the problem only if the scenario has no other. One that equals the round trip is accepted, and the standby link's delay doesn't count.
 - The router learns of an outage only from its probes, and keeps sending into it until then. It never probes the standby link, and moves there even if that's down too.
 - A scenario may have one drill, which runs from its start up to, but not including, its end. One of no length does nothing.
 - At a drill's start, traffic moves to the standby link, even if that's down. Traffic that was there just before stays, and no move is listed, even if a run of successful probes is completed in that microsecond.

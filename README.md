@@ -75,7 +75,7 @@ int main(void) {
 }
 ```
 
-out/branchline.h describes every field. Classes, calls and transfers are named by their positions in the scenario. A teller's request is just a small transfer.
+out/branchline.h describes every field. Classes, calls and transfers are named by their positions in the scenario. A teller's request is just a small transfer. The probes' `timeout` has to be at least the main link's round trip, which is twice its delay, or the scenario is refused, since no probe could ever succeed.
 
 | `branchline_Simulation_…` | What it does |
 |-|-|
@@ -164,14 +164,14 @@ The rules rely on two things that are only tested: that each packet has the clas
 - **Resent bytes count once.** A transfer's progress is the bytes before the first one that hasn't been delivered, and it's reported as finished just when they all have. A second copy of a packet changes nothing at the far end. How long the transfer took is only tested.
 - **Priority traffic keeps to each link's allowance while a round robin class waits,** however often traffic moves. In any stretch of time, the priority packets that go ahead of such a class on a link come to at most that link's burst plus its rate for that time. Without a standby allowance, that's true of both links' packets together. The allowance doesn't protect one priority class from another.
 - **Traffic returns to the main link just when the latest probes are the required run of successes and no drill is on,** and leaves it just when the run of failures is complete or a drill starts. That covers when each probe is sent, whether it succeeds, and when the router knows. It's true of `active_link` and `switches` after each run, and of the link that each packet is sent on.
-- **Traffic never returns to a main link that's down at that moment, except at a drill's end.** Only a drill takes it off a main link that has no outages and answers in time.
+- **Traffic never returns to a main link that's down at that moment, except at a drill's end.** Only a drill takes it off a main link that has no outages.
 - **No packet begins to be sent on the main link during a drill.** A drill changes no move before its start, and one of no length changes none at all. That the other results are unchanged in those two cases is only tested.
 - **Busy classes share the line in proportion to their quanta.** While two round robin classes both have packets queued, neither gets ahead of the other by as much as one round plus a 1,500-byte packet for each.
 - **A call's gaps are exactly the speech that wasn't delivered in time to be played,** with any jitter. Neighboring gaps are joined, and `packets_due`, `packets_missed`, `silence` and `longest_gap` are exact. For a call that's blocked, cut or hung up, they cover just the packets that were to be played before then. That the phone offers each packet, at the time that was drawn for it, is only tested.
 - **The calls in progress never need more than the budget of the link in use,** after each run, whenever time passes, and whenever a phone speaks.
 - **Every call has one outcome, which never changes once it has ended.** After each run, every call whose start has come has started or been blocked, and none is still in progress at the end of its duration. A call is completed only at that end, blocked only at its start, and cut only in between. `outcome_report` counts just those outcomes. That a call offers no packet once it's blocked, cut or hung up is only tested.
 - **A caller hangs up just when the reported gaps say so:** at the first microsecond in which they fill the patience's `silence` within its `window`, unless the call has ended by then. A call that reaches its end in that microsecond is completed, and one that would be cut in it has hung up.
-- **A scenario is refused just when it contradicts itself,** in one of the five ways that `Problem` lists. The problem that's reported is a real one, of the call or transfer that it names. A number that's out of range isn't a `Problem`: it aborts the process, unless you use `branchline_TRY`.
+- **A scenario is refused just when it contradicts itself,** in one of the six ways that `Problem` lists. The problem that's reported is a real one, of the call or transfer that it names. A probe timeout that's too short is reported only if nothing else is wrong. A number that's out of range isn't a `Problem`: it aborts the process, unless you use `branchline_TRY`.
 
 Each of these is proved of one part of the library. That the simulation uses the part correctly is only tested.
 - **Applying a budget blocks or cuts no call that would fit beside those kept ahead of it,** by rank, then start, then position. It's only tested that the right link's budget is applied, that this comes after that microsecond's moves, completions and hang-ups, and that nothing else blocks or cuts a call.

@@ -1,5 +1,7 @@
 import ./network/journal { Stage }
-import ./scenario { Allowance, Call, Link, Outage, Probing, TrafficClass, Transfer, max_time }
+import ./scenario {
+  Allowance, Call, Drill, Link, Outage, Probing, TrafficClass, Transfer, max_time,
+}
 import ./traffic/listener { Gap }
 
 const voice = 0
@@ -280,11 +282,12 @@ test "the ends of every range can be simulated" {
 
   size = each(1, 1 << 56)
   scenario = Scenario {
-    main: link,
+    main: Link { ..link, delay: link.delay / 2 },  // Its round trip has to fit in the timeout.
     standby: link,
+    drill: Drill { start: 0s, duration: each(0s, max_time) },
     probing: Probing {
       interval: max_time,
-      timeout: 0s,
+      timeout: link.delay,
       failures_to_leave: size,
       successes_to_return: size,
     },

@@ -41,10 +41,11 @@ pub data Link {
 pub type LinkName = main | standby
 
 // The router probes the main link at time 0 and after each interval, whichever link it's using. A
-// probe succeeds if the link stays up for its round trip, and that takes no longer than `timeout`.
+// probe succeeds if the link stays up for its round trip, and otherwise fails after `timeout`.
 pub data Probing {
   interval: Interval,
-  // It can't be longer than the interval, or the verdicts could come out of order.
+  // It can't be longer than the interval, or the verdicts could come out of order. Nor can it be
+  // shorter than the main link's round trip, which is twice its delay.
   timeout: Time,
   // How many probes in a row have to fail before traffic moves to the standby link.
   failures_to_leave: ProbeCount,
@@ -185,6 +186,8 @@ pub type Problem =
   | jitter_too_long(Flow)
   // This call's patience has a silence that's longer than its window.
   | silence_over_window(Flow)
+  // The timeout is shorter than the main link's round trip, so no probe could ever succeed.
+  | probe_timeout_too_short
 
 // Says what's wrong, in words for the person who wrote the scenario.
 export fn Problem.message(self) -> Text {
@@ -194,6 +197,10 @@ export fn Problem.message(self) -> Text {
     :packet_over_burst(flow) => "{flow.label()} has packets larger than the priority burst"
     :jitter_too_long(flow) => "{flow.label()} has a jitter that isn't less than its packet interval"
     :silence_over_window(flow) => "{flow.label()} has a patience with more silence than its window"
+    :probe_timeout_too_short => {
+      "the probes' timeout is shorter than the main link's round trip, so "
+        + "no probe could ever succeed"
+    }
   }
 }
 
@@ -205,7 +212,7 @@ fn Flow.label(self) -> Text {
 }
 
 pub spec fn Scenario.is_valid(self) -> Bool {
-  @probing.timeout <= @probing.interval
+  @main.delay * 2 <= @probing.timeout <= @probing.interval
     and every call in @calls { @can_carry(call.traffic_class, call.packet_bytes) }
     and every call in @calls { call.jitter < call.packet_interval }
     and every call in @calls {
@@ -243,6 +250,7 @@ pub spec fn Scenario.has_problem(self, problem: Problem) -> Bool {
         and @calls.get(index)?.patience is some(patience)
         and patience.silence > patience.window
     }
+    :probe_timeout_too_short => @probing.timeout < @main.delay * 2
   }
 }
 
@@ -260,6 +268,11 @@ pub fn Scenario.validate(self) {
   claim succeeds == @is_valid()
   claim if fails problem { @has_problem(problem) }
 
+  // A short timeout is reported only if nothing else is wrong.
+  claim if fails problem and problem is :probe_timeout_too_short {
+    Scenario { ..self, main: Link { ..@main, delay: 0s } }.is_valid()
+  }
+
   if @probing.timeout > @probing.interval { fail Problem.probe_timeout_too_long }
   for index, call in @calls {
     @validate_flow(:call(index), call.traffic_class, call.packet_bytes)
@@ -276,6 +289,8 @@ pub fn Scenario.validate(self) {
       segments.packet_bytes(transfer.bytes, 0),
     )
   }
+
+  if @probing.timeout < @main.delay * 2 { fail Problem.probe_timeout_too_short }
 }
 
 fn Scenario.validate_flow(self, flow: Flow, traffic_class: Size, largest: PacketBytes) {

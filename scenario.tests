@@ -9,4 +9,7 @@ test "each problem has a message" {
     == "call 1 has a jitter that isn't less than its packet interval"
   expect Problem.silence_over_window(:call(2)).message()
     == "call 2 has a patience with more silence than its window"
+  expect Problem.probe_timeout_too_short.message()
+    == "the probes' timeout is shorter than the main link's round trip, so "
+      + "no probe could ever succeed"
 }

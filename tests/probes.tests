@@ -14,7 +14,7 @@ fn branch_with_timeout(timeout: Time, main_delay: Time = 10ms) -> Scenario {
 }
 
 test "a timeout that's shorter than the main link's round trip is refused" {
-  expect Simulation(branch_with_timeout(each(0s, 19_999us))) fails _
+  expect Simulation(branch_with_timeout(each(0s, 19_999us))) fails :probe_timeout_too_short
 }
 
 test "with a timeout of just the round trip, traffic never moves" {

@@ -145,5 +145,9 @@ test "it does so where replies often come just at its deadline" (sketch: Sketch)
     delay: sketch.standby.delay * 50ms,
   }
 
+  edit probing = scenario.probing
+  probing.timeout = max(probing.timeout, sketch.main.delay * 100ms)  // That's the round trip.
+  probing.interval = max(probing.interval, probing.timeout)
+
   expect_plain_senders(watch_scenario(scenario, end))
 }

@@ -40,12 +40,13 @@ pub data Sketch {
 pub const busy_time: Time = 4s
 
 pub fn Sketch.scenario(self) -> Scenario {
+  main = @main.link()
   var scenario = Scenario {
-    main: @main.link(),
+    main,
     standby: @standby.link(),
     probing: Probing {
       interval: 100ms,
-      timeout: 100ms - @probing[0] * 5ms,
+      timeout: max(100ms - @probing[0] * 5ms, main.delay * 2),
       failures_to_leave: 1 + @probing[1] % 3,
       successes_to_return: 1 + @probing[2],
     },

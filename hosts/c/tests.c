@@ -121,6 +121,15 @@ static void test_an_unknown_class_is_refused(void) {
   branchline_drop_Text(&message);
 }
 
+static void test_a_timeout_that_is_left_zeroed_is_refused(void) {
+  branchline_Scenario scenario = office;
+  scenario.probing.timeout = 0;
+
+  branchline_SimulationOrProblem made = branchline_Simulation_new(&scenario);
+  assert(made.kind == branchline_SimulationOrProblem_failed);
+  assert(made.failed.kind == branchline_Problem_probe_timeout_too_short);
+}
+
 static void test_a_jitter_of_a_whole_interval_is_refused(void) {
   branchline_Call calls[] = {minute_call, minute_call};
   calls[1].jitter = 20 * MS;
@@ -285,6 +294,7 @@ int main(void) {
   test_a_transfer_has_a_duration_once_it_has_arrived();
   test_a_watcher_sees_every_packet();
   test_an_unknown_class_is_refused();
+  test_a_timeout_that_is_left_zeroed_is_refused();
   test_a_jitter_of_a_whole_interval_is_refused();
   test_the_seed_decides_how_late_a_phone_is();
   test_a_standby_allowance_counts_only_if_it_is_given();
