@@ -38,3 +38,6 @@ dist/busy_day
 
 compile short_calls
 dist/short_calls
+
+compile graphs
+dist/graphs
