@@ -1,5 +1,6 @@
 // Simulates calls and transfers that share a branch office's connection, one packet at a time.
 
+import cost
 import ./agenda { Agenda }
 import ./delays { Delays, Histogram }
 import ./network/history { has_arrived, keeps_to_allowance, shares_fairly }
@@ -9,7 +10,7 @@ import ./network/packet { Packet }
 import ./network/prober { Prober, Switch, is_up_to_date }
 import ./scenario { Call, LinkName, Problem, Scenario, Seed, Time, max_time }
 import ./traffic/connection { Connection, TransferReport }
-import ./traffic/listener { CallReport, Listener, gaps_explain_outcome }
+import ./traffic/listener { CallReport, CallTotals, Listener, gaps_explain_outcome }
 import ./traffic/outcome { OutcomeReport }
 import ./traffic/phone
 import ./traffic/segments
@@ -257,9 +258,22 @@ export fn Simulation.call_report(self, index: Size) -> CallReport? {
   report
 }
 
+// The call's report without its list of gaps. Returns none if there's no such call.
+export fn Simulation.call_totals(self, index: Size) -> CallTotals? {
+  claim result == @call_report(index).map(report => report.totals())
+
+  // It's cheap enough to read at every step, however many gaps there are.
+  claim cost.steps() <= 100
+
+  (try @call_report(index)).totals()
+}
+
 // Counts the scenario's calls by their outcomes so far.
 export fn Simulation.outcome_report(self) -> OutcomeReport {
   claim result.counts(@switchboard.bookings.map(booking => booking.outcome))
+
+  // It's cheap enough to read at every step, however many calls there are.
+  claim cost.steps() <= 10
 
   @switchboard.report()
 }

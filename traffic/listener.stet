@@ -20,6 +20,25 @@ pub data CallReport {
   outcome: Outcome,
 }
 
+// A `CallReport` without its list of gaps. It owns no memory.
+pub data CallTotals {
+  packets_due: Int,
+  packets_missed: Int = 0,
+  silence: Duration = 0s,
+  longest_gap: Duration = 0s,
+  outcome: Outcome,
+}
+
+pub fn CallReport.totals(self) -> CallTotals {
+  CallTotals {
+    packets_due: @packets_due,
+    packets_missed: @packets_missed,
+    silence: @silence,
+    longest_gap: @longest_gap,
+    outcome: @outcome,
+  }
+}
+
 // The packets from `first` up to, but not including, `end`.
 data Run { first: Size, end: Size }
 
