@@ -275,7 +275,7 @@ export fn Simulation.outcome_report(self) -> OutcomeReport {
   // It's cheap enough to read at every step, however many calls there are.
   claim cost.steps() <= 10
 
-  @switchboard.report()
+  @switchboard.report
 }
 
 // Returns none if there's no such transfer.

@@ -33,6 +33,17 @@ pub data OutcomeReport {
   hung_up: Int = 0,
 }
 
+pub fn OutcomeReport.add(edit self, outcome: Outcome, calls: Int) {
+  match outcome {
+    :not_started => @not_started += calls
+    :in_progress => @in_progress += calls
+    :completed(_) => @completed += calls
+    :blocked(_) => @blocked += calls
+    :cut(_) => @cut += calls
+    :hung_up(_) => @hung_up += calls
+  }
+}
+
 pub spec fn OutcomeReport.counts(self, outcomes: [Outcome]) -> Bool {
   @not_started == outcomes.count(outcome => outcome is :not_started)
     and @in_progress == outcomes.count(outcome => outcome is :in_progress)

@@ -15,11 +15,13 @@ pub type Switchboard {
   pub readonly bookings: List<Booking>,
   // What the calls in progress need, in bits a second.
   load: Int = 0,
+  pub readonly report: OutcomeReport,
   // The calls in progress, with the last in order on top. One that ends stays until it's popped.
   places: Heap<Place> = Heap(),
 }
   claim every position, booking in @bookings { booking.place.position == position }
   claim @load == total_need(@bookings)
+  claim @report.counts(@bookings.map(booking => booking.outcome))
   claim is_heap(@places.items(), is_behind)
   claim every place in @places.items() { @bookings.get(place.position)?.place == place }
   claim every booking in @bookings {
@@ -73,6 +75,7 @@ pub fn Switchboard.new(scenario: Scenario) -> Switchboard {
       call = scenario.calls[position]
       Booking { place: Place { rank: call.rank, start: call.start, position }, need: call.need() }
     }),
+    report: OutcomeReport { not_started: scenario.calls.size },
   }
 }
 
@@ -195,7 +198,7 @@ fn Switchboard.free_last(edit self, now: Time) -> Place? {
   place = @places.pop(is_behind) else panic("some call is using the budget")
   edit booking = @bookings[place.position]
   if booking.outcome is not :in_progress { return none }
-  booking.outcome = if place.start == now { :blocked(now) } else { :cut(now) }
+  booking.set_outcome(if place.start == now { :blocked(now) } else { :cut(now) }, edit @report)
   @load -= booking.need
   place
 }
@@ -206,7 +209,7 @@ fn Switchboard.take_room(edit self, position: Size) {
   claim @has_set(old self, position, :in_progress)
 
   edit booking = @bookings[position]
-  booking.outcome = :in_progress
+  booking.set_outcome(:in_progress, edit @report)
   @load += booking.need
   @places.push(booking.place, is_behind)
 }
@@ -217,29 +220,17 @@ fn Switchboard.free_room(edit self, position: Size, outcome: Outcome) {
   claim @has_set(old self, position, outcome)
 
   edit booking = @bookings[position]
-  booking.outcome = outcome
+  booking.set_outcome(outcome, edit @report)
   @load -= booking.need
+}
+
+fn Booking.set_outcome(edit self, outcome: Outcome, edit report: OutcomeReport) {
+  report.add(@outcome, -1)
+  report.add(outcome, 1)
+  @outcome = outcome
 }
 
 // The order is higher rank, then earlier start, then lower position.
 fn is_behind(a: Place, b: Place) -> Bool {
   (-a.rank, a.start, a.position) > (-b.rank, b.start, b.position)
-}
-
-pub fn Switchboard.report(self) -> OutcomeReport {
-  claim result.counts(@bookings.map(booking => booking.outcome))
-
-  var report = OutcomeReport {}
-  for booking in @bookings {
-    match booking.outcome {
-      :not_started => report.not_started += 1
-      :in_progress => report.in_progress += 1
-      :completed(_) => report.completed += 1
-      :blocked(_) => report.blocked += 1
-      :cut(_) => report.cut += 1
-      :hung_up(_) => report.hung_up += 1
-    }
-  }
-
-  report
 }
