@@ -20,6 +20,7 @@
 14. A drill changes nothing before its start.
 15. A scenario in which no probe could ever succeed is refused: one whose probe timeout is shorter than the main link's round trip, which is twice its delay. So only a drill takes traffic off a main link that has no outages.
 16. Calls that are sized as README.md says have no gap on a healthy link.
+17. A call's totals always equal its full report's, and reading them changes nothing. The time to read them doesn't grow with the gaps so far, nor the time to read the counts of outcomes with the number of calls.
 
 ## Other rules
 - "Others wait" means that a class without priority has a packet queued when the next packet is chosen. At other times, priority traffic can use the whole line, and that doesn't count toward its allowance.

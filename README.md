@@ -84,10 +84,13 @@ out/branchline.h describes every field. Classes, calls and transfers are named b
 | `watch_until` | The same, and calls your function as each packet is queued, sent, delivered or dropped |
 | `class_report` | Where a class's packets are, and their delays, with percentiles |
 | `transfer_report` | A transfer's progress, how long it took, and what it resent |
-| `call_report` | A call's outcome so far, and each gap in it. Free it with `branchline_drop_CallReport` |
+| `call_totals` | A call's outcome so far, its packets due and missed, its silence and its longest gap |
+| `call_report` | The same, with a list of its gaps. Free it with `branchline_drop_CallReport` |
 | `outcome_report` | How many calls are not started, in progress, completed, blocked, cut and hung up |
 | `switches` | Each move between the links. Free it with `branchline_drop_SwitchList` |
 | `now`, `active_link` | The time, and the link that's in use |
+
+**At every step, as for a graph, read `call_totals` and `outcome_report`.** They take no longer as the gaps or the calls grow in number, and there's nothing to free. Keep `call_report` and `switches` for the end, since each builds its whole list every time. Six broken-up calls of 4 hours run in about a second, even if their totals are read every simulated second, but take about a minute if their reports are (hosts/c/graphs.c has that study).
 
 A day with 1,000 calls, 100,000 teller requests and a 50 GB backup is 50 million packets, and takes about 9 s and 75 MB (hosts/c/busy_day.c). A day of 100,000 calls of 5 s, with budgets and patience, takes about 4 s (hosts/c/short_calls.c). No time can be more than `max_time`, which is 876,600 hours. Probes go on after the traffic has ended, and each is simulated, so run until the end of your study and not until that limit.
 
@@ -168,6 +171,7 @@ The rules rely on two things that are only tested: that each packet has the clas
 - **No packet begins to be sent on the main link during a drill.** A drill changes no move before its start, and one of no length changes none at all. That the other results are unchanged in those two cases is only tested.
 - **Busy classes share the line in proportion to their quanta.** While two round robin classes both have packets queued, neither gets ahead of the other by as much as one round plus a 1,500-byte packet for each.
 - **A call's gaps are exactly the speech that wasn't delivered in time to be played,** with any jitter. Neighboring gaps are joined, and `packets_due`, `packets_missed`, `silence` and `longest_gap` are exact. For a call that's blocked, cut or hung up, they cover just the packets that were to be played before then. That the phone offers each packet, at the time that was drawn for it, is only tested.
+- **A call's totals are exactly its full report's,** and there are none for a call that doesn't exist. Reading them, or the counts of outcomes, changes nothing. It takes at most 100 of the steps that Stet counts, each about one turn of a loop, however many gaps or calls there are. The time itself is only tested.
 - **The calls in progress never need more than the budget of the link in use,** after each run, whenever time passes, and whenever a phone speaks.
 - **Every call has one outcome, which never changes once it has ended.** After each run, every call whose start has come has started or been blocked, and none is still in progress at the end of its duration. A call is completed only at that end, blocked only at its start, and cut only in between. `outcome_report` counts just those outcomes. That a call offers no packet once it's blocked, cut or hung up is only tested.
 - **A caller hangs up just when the reported gaps say so:** at the first microsecond in which they fill the patience's `silence` within its `window`, unless the call has ended by then. A call that reaches its end in that microsecond is completed, and one that would be cut in it has hung up.
@@ -198,7 +202,7 @@ The tests in tests/ generate small, crowded scenarios, and work out the right an
 
 The rule for the burst and the queue is only tested too. sizing.tests follows it in 2,000 drawn studies on links of 64 kbit/s to 10 Mbit/s, with no allowance or playout delay to spare.
 
-jitter.tests, allowances.tests, budgets.tests, patience.tests and drills.tests have the owner's worked examples, and test/hosts.sh runs the C programs.
+jitter.tests, allowances.tests, budgets.tests, patience.tests, drills.tests, probes.tests and totals.tests have the owner's worked examples, and test/hosts.sh runs the C programs.
 
 ## What's checked at run time
 The range of each number is checked as it comes in from C. Each step checks that the clock doesn't go back, and the proofs above rely on that. Internal indexes and counts have run-time checks too, so the library isn't proved never to panic, nor that a run ends.

@@ -244,7 +244,8 @@ export fn Simulation.class_report(self, index: Size) -> ClassReport? {
   ClassReport { packets: try @line.counts(index), delays: @histograms[index].summary() }
 }
 
-// Returns none if there's no such call.
+// Returns none if there's no such call. It lists every gap so far, so read `call_totals` instead at
+// every step.
 export fn Simulation.call_report(self, index: Size) -> CallReport? {
   claim (result is none) == (index >= @scenario.calls.size)
   claim if result is some(report) { @listeners[index].is_described_by(report, @clock) }
@@ -258,14 +259,14 @@ export fn Simulation.call_report(self, index: Size) -> CallReport? {
   report
 }
 
-// The call's report without its list of gaps. Returns none if there's no such call.
+// The call's report without its list of gaps, or none if there's no such call.
 export fn Simulation.call_totals(self, index: Size) -> CallTotals? {
   claim result == @call_report(index).map(report => report.totals())
 
   // It's cheap enough to read at every step, however many gaps there are.
   claim cost.steps() <= 100
 
-  (try @call_report(index)).totals()
+  (try @listeners.get(index)).totals(@clock, @switchboard.outcome(index))
 }
 
 // Counts the scenario's calls by their outcomes so far.

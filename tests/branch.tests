@@ -3,7 +3,7 @@
 import /branchline { Simulation }
 import /network/line { PacketCounts }
 import /scenario { Allowance, Call, Link, LinkSpeed, Outage, Probing, Scenario, Time, TrafficClass }
-import /traffic/listener { CallReport }
+import /traffic/listener { CallReport, CallTotals }
 import /traffic/outcome { Outcome }
 
 pub const study_time: Time = 100s
@@ -53,6 +53,12 @@ pub fn call_reports(simulation: Simulation) -> List<CallReport> {
   var reports = List<CallReport>()
   while simulation.call_report(reports.size) is some(report) { reports.push(report) }
   reports
+}
+
+pub fn reported_totals(simulation: Simulation, index: Size) -> CallTotals? {
+  CallReport { packets_due, packets_missed, silence, longest_gap, outcome, .. } =
+    try simulation.call_report(index)
+  CallTotals { packets_due, packets_missed, silence, longest_gap, outcome }
 }
 
 pub fn outcomes(simulation: Simulation) -> List<Outcome> {

@@ -1,7 +1,7 @@
 // Compares how calls end in a whole simulation with a plain switchboard, which uses none of the
 // library's helpers. It's given only the moves between links, and what a watcher saw arrive.
 
-import ./branch { call_reports, outcomes, run }
+import ./branch { call_reports, outcomes, reported_totals, run }
 import ./sketches { CallSketch, Digit, Sketch, Watched, busy_time, watch_scenario }
 import /branchline { Simulation }
 import /network/journal { PacketEvent }
@@ -170,6 +170,8 @@ test "calls end, and are reported, just as at a plain switchboard" (crowd: Crowd
       gaps,
       outcome,
     }
+
+    expect watched.simulation.call_totals(index) == reported_totals(watched.simulation, index)
   }
 
   expect watched.simulation.outcome_report() == OutcomeReport {
@@ -230,6 +232,7 @@ test "between steps, the calls fit, and those that have ended stay ended" (crowd
     for index, outcome in outcomes(simulation) {
       if outcome is :in_progress { load += need(scenario.calls[index]) }
       if before[index] is not :not_started | :in_progress { expect outcome == before[index] }
+      expect simulation.call_totals(index) == reported_totals(simulation, index)
     }
 
     if budget_on(simulation.active_link(), scenario) is some(budget) { expect load <= budget }

@@ -1,6 +1,6 @@
 // The far end of a call, which hears a gap wherever a packet isn't there in time to be played.
 
-part patience, proofs/patience
+part patience, totals, proofs/patience, proofs/totals
 
 import ./outcome { Outcome }
 import /scenario { Call, Time, max_time }
@@ -20,25 +20,6 @@ pub data CallReport {
   outcome: Outcome,
 }
 
-// A `CallReport` without its list of gaps. It owns no memory.
-pub data CallTotals {
-  packets_due: Int,
-  packets_missed: Int = 0,
-  silence: Duration = 0s,
-  longest_gap: Duration = 0s,
-  outcome: Outcome,
-}
-
-pub fn CallReport.totals(self) -> CallTotals {
-  CallTotals {
-    packets_due: @packets_due,
-    packets_missed: @packets_missed,
-    silence: @silence,
-    longest_gap: @longest_gap,
-    outcome: @outcome,
-  }
-}
-
 // The packets from `first` up to, but not including, `end`.
 data Run { first: Size, end: Size }
 
@@ -46,11 +27,14 @@ pub type Listener {
   pub readonly call: Call,
   // The packets that came in time, in order. Runs keep a long call from needing much memory.
   heard: List<Run> = [],
+  // What was lost before each of those runs, so that the totals don't have to go through them.
+  losses: List<Losses> = [],
   // How much of the patience's window was silent, when that was last worked out.
   recent_silence: Duration = 0s,
   pub readonly weighed_at: Time = 0s,
 }
   claim are_in_order(@heard, 0)
+  claim @losses.size == @heard.size and are_up_to_date(@losses, @heard, @heard.size)
   claim if @call.patience is some(patience) {
     @recent_silence.micros()
       == @silence_in(@weighed_at.micros() - patience.window.micros(), @weighed_at.micros())
@@ -103,11 +87,20 @@ pub fn Listener.receive(edit self, number: Size, now: Time) {
     @heard[at - 1].end += 1
   } else {
     @heard.insert(at, Run { first: number, end: number + 1 })
+    @losses.insert(at, Losses {})
+  }
+
+  // That's at most its own run, unless later packets have overtaken this one.
+  for index in at..@heard.size {
+    invariant @losses.size == @heard.size and are_up_to_date(@losses, @heard, index)
+
+    @losses[index] = losses_before(@heard[index].first, @heard[..index], @losses)
   }
 }
 
 pub fn Listener.report(self, now: Time, outcome: Outcome) -> CallReport {
   claim @is_described_by(result, now) and result.outcome == outcome
+  claim result.totals() == @totals(now, outcome)
 
   packets_due = @packets_due(now, outcome)
   var report = CallReport { packets_due, outcome }
@@ -206,15 +199,19 @@ fn Listener.missed(self, due: Size) -> List<Run> {
   }
 
   claim result.sum(run => run.end - run.first) == @count_missed(due)
+  claim @losses_until(due).sum_up(result)
 
   var missed = List<Run>(), first: Size = 0
-  for run in @heard {
+  for index, run in @heard {
     invariant are_in_order(missed, 1) and every each in missed { each.end < min(first, due) }
     invariant every number: Size {
       covers(missed, number) == (number < min(first, due) and not @has_heard(number))
     }
 
     invariant missed.sum(each => each.end - each.first) == @count_missed(min(first, due))
+    invariant first == (@heard[..index].last()?.end else 0)
+    invariant every earlier in @heard[..index] { earlier.first < due }
+    invariant (@losses.get(index - 1) else Losses {}).sum_up(missed)
 
     if run.first >= due { break }
     if first < run.first { missed.push(Run { first, end: run.first }) }

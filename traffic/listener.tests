@@ -35,6 +35,16 @@ test "a second copy of a packet changes nothing" {
   expect listener.report(1160ms, :in_progress).gaps == [Gap { start: 1160ms, duration: 20ms }]
 }
 
+test "a packet that was overtaken splits the longest gap" {
+  var listener = Listener(short_call)
+  for number in [0, 6, 9] { listener.receive(number, 1100ms) }
+  expect listener.totals(1h, :in_progress).longest_gap == 100ms
+
+  listener.receive(2, 1100ms)
+  totals = listener.totals(1h, :in_progress)
+  expect totals.longest_gap == 60ms and totals.packets_missed == 6
+}
+
 type DelayMs = Int where 0 <= it <= 130
 type NowMs = Int where 1050 <= it <= 1350
 
@@ -55,4 +65,8 @@ test "the gaps are just the packets that were lost or late" (delays: [DelayMs?; 
   }
 
   expect listener.report(now * 1ms, :in_progress).gaps == expected
+
+  totals = listener.totals(now * 1ms, :in_progress)
+  expect totals.silence.micros() == expected.sum(gap => gap.duration.micros())
+  expect totals.longest_gap == (expected.map(gap => gap.duration).max() else 0s)
 }

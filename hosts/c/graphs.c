@@ -60,9 +60,8 @@ static branchline_Simulation run_and_read(const branchline_Scenario *scenario,
 
 static void read_each_call(const branchline_Simulation *simulation) {
   for (int i = 0; i < LONG_CALLS; i++) {
-    branchline_CallReport report = branchline_Simulation_call_report(simulation, i).value;
-    assert(report.silence == report.packets_missed * 20 * MS);
-    branchline_drop_CallReport(&report);
+    branchline_CallTotals totals = branchline_Simulation_call_totals(simulation, i).value;
+    assert(totals.silence == totals.packets_missed * 20 * MS);
   }
 }
 
@@ -82,10 +81,13 @@ static void test_long_calls_that_break_up(void) {
   size_t gaps = 0;
   for (int i = 0; i < LONG_CALLS; i++) {
     branchline_CallReport report = branchline_Simulation_call_report(&simulation, i).value;
+    branchline_CallTotals totals = branchline_Simulation_call_totals(&simulation, i).value;
+    assert(totals.silence == report.silence && totals.longest_gap == report.longest_gap);
     gaps += report.gaps.size;
     branchline_drop_CallReport(&report);
   }
   assert(gaps == 632914);
+  assert(!branchline_Simulation_call_totals(&simulation, LONG_CALLS).is_some);
   branchline_drop_Simulation(&simulation);
 }
 
