@@ -1,7 +1,8 @@
 // Checks what README.md says of the shares that transfers get.
 
+import random
 import ./branch { branch_with, run }
-import /scenario { Quantum, QueueLimit, Scenario, Time, TrafficClass, Transfer }
+import /scenario { Quantum, QueueLimit, Scenario, Seed, Time, TrafficClass, Transfer }
 
 // This has to say what README.md does, which is nothing.
 fn are_advised(_scenario: Scenario) -> Bool { true }
@@ -35,4 +36,31 @@ test "large quanta can reverse the shares, and README.md rules them out" {
   scenario = with_backups(branch_with(8_000_000, 0), [50_000, 100_000, 250_000], 64)
   expect delivered(scenario, 600s) == [89_998_780, 43_192_640, 450_550_160]
   expect not are_advised(scenario)
+}
+
+test "backups get their shares to within 5%, with any quanta that README.md allows" (seed: Seed) {
+  var rng = random.new(seed)
+
+  // Calls take up to half of the link. Its round trip is no longer than it takes to send half a
+  // queue.
+  speed = 256_000 << rng.below(7)
+  queue_limit = 8 + rng.below(8 << rng.below(5))
+  packet_time = 12_000s / speed
+  end: Time = packet_time * 20_000
+  var link = branch_with(speed, min(rng.below(4), speed / 160_000), 19_999us)
+  for edit call in link.calls { call.duration = end }
+  link.main.delay = min(packet_time * rng.below(queue_limit + 1) / 4, 100ms)
+
+  // The quanta start at a megabyte or more, and shrink until they're allowed.
+  weights = List.filled_by(2 + rng.below(3), _ => 1 + rng.below(8))
+  var unit = 1_000_000
+  while not are_advised(with_backups(link, weights.map(weight => weight * unit), queue_limit)) {
+    unit = unit * 9 / 10
+  }
+
+  bytes = delivered(with_backups(link, weights.map(weight => weight * unit), queue_limit), end)
+  for index, weight in weights {
+    share = bytes.sum() * weight / weights.sum()
+    expect share > 0 and (bytes[index] - share).abs() <= share / 20
+  }
 }
