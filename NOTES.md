@@ -8,7 +8,7 @@
 2. Bytes that are sent again count only once, and a transfer is finished only when all of it has arrived.
 3. While others wait, the priority traffic on a link never exceeds that link's allowance, however often traffic moves. Links that share an allowance keep to it together.
 4. Traffic returns to the main link only after the required run of successful probes, even from a drill.
-5. Busy classes share what priority traffic leaves in proportion to their quanta, and the line is never idle while a packet waits.
+5. Busy classes, which are those with packets queued, share what priority traffic leaves in proportion to their quanta, and the line is never idle while a packet waits.
 6. A sender slows down after a loss.
 7. A call's gaps are exactly the speech that didn't arrive in time to be played. For a call that's blocked, cut or hung up, that's just the speech that was to be played before then.
 8. A scenario with its seed always gives the same results, however it's run.

@@ -145,6 +145,12 @@ Jitter uses up playout delay, since a packet that's offered late is played no la
 
 **Give the standby link its own allowance.** Without `standby_allowance`, both links share `priority_allowance` and its credit, and one that suits the main link can starve the tellers on the standby. Beside 13 calls on 1 Mbit/s, 2,000 bytes take 40 s with a shared 2 Mbit/s, and 87 ms with a standby allowance of 400 kbit/s. The calls pay for that, since only five fit in it.
 
+**A quantum is bytes, and not a rate.** It's what a round robin class may send in each round, so write the shares as small numbers, such as 1,500, 3,000 and 7,500 for 1:2:5. **A class whose queue empties loses its share** of that round to the others, and never gets it back. Large quanta make that happen even to a backup, and no scenario is refused for it, so keep to both of these limits:
+- **Make a quantum at most half of what its queue holds.** That's 750 bytes for each packet of `queue_limit`, or 48,000 for a queue of 64. With that queue on 8 Mbit/s, three backups with quanta of 50,000, 100,000 and 250,000 get 1.2, 0.6 and 6.2 Mbit/s, and not 1, 2 and 5.
+- **Make all the quanta together at most what the link sends in 200 ms,** at the speed that priority traffic leaves. That's 25,000 bytes for each Mbit/s. In a longer round, a sender can time out while it waits for its turn, and then its queue empties however deep it is.
+
+Over a long study, backups then get their shares of the line to within 5%, if each queue holds at least 8 packets, and twice what the link sends in a round trip. With a shorter queue, a sender that slows down can leave it empty, whatever the quanta.
+
 **Write a rehearsal as a drill, and not as an outage.** A drill moves traffic to the standby link at its start, even if that's down, and the move loses no packet. A scenario can have one, and one that's left zeroed does nothing. With this in place of the outage in the program above, the call has no gap:
 
 ```c
@@ -169,7 +175,7 @@ The rules rely on two things that are only tested: that each packet has the clas
 - **Traffic returns to the main link just when the latest probes are the required run of successes and no drill is on,** and leaves it just when the run of failures is complete or a drill starts. That covers when each probe is sent, whether it succeeds, and when the router knows. It's true of `active_link` and `switches` after each run, and of the link that each packet is sent on.
 - **Traffic never returns to a main link that's down at that moment, except at a drill's end.** Only a drill takes it off a main link that has no outages.
 - **No packet begins to be sent on the main link during a drill.** A drill changes no move before its start, and one of no length changes none at all. That the other results are unchanged in those two cases is only tested.
-- **Busy classes share the line in proportion to their quanta.** While two round robin classes both have packets queued, neither gets ahead of the other by as much as one round plus a 1,500-byte packet for each.
+- **Busy classes share the line in proportion to their quanta.** While two round robin classes both have packets queued, neither gets ahead of the other by as much as one round plus a 1,500-byte packet for each. That says nothing of a class whose queue empties.
 - **A call's gaps are exactly the speech that wasn't delivered in time to be played,** with any jitter. Neighboring gaps are joined, and `packets_due`, `packets_missed`, `silence` and `longest_gap` are exact. For a call that's blocked, cut or hung up, they cover just the packets that were to be played before then. That the phone offers each packet, at the time that was drawn for it, is only tested.
 - **A call's totals are exactly its full report's,** and there are none for a call that doesn't exist. Reading them, or the counts of outcomes, changes nothing. It takes at most 100 of the steps that Stet counts, each about one turn of a loop, however many gaps or calls there are. The time itself is only tested.
 - **The calls in progress never need more than the budget of the link in use,** after each run, whenever time passes, and whenever a phone speaks.
@@ -200,7 +206,7 @@ The tests in tests/ generate small, crowded scenarios, and work out the right an
 - queues.tests compares each drop and each choice of a packet with those of plain queues.
 - calls.tests compares each call's outcome and report with a plain switchboard's, and checks that phones stop with their calls.
 
-The rule for the burst and the queue is only tested too. sizing.tests follows it in 2,000 drawn studies on links of 64 kbit/s to 10 Mbit/s, with no allowance or playout delay to spare.
+The rule for the burst and the queue is only tested too. sizing.tests follows it in 2,000 drawn studies on links of 64 kbit/s to 10 Mbit/s, with no allowance or playout delay to spare. So are the limits on quanta, which shares.tests tries in 200.
 
 jitter.tests, allowances.tests, budgets.tests, patience.tests, drills.tests, probes.tests and totals.tests have the owner's worked examples, and test/hosts.sh runs the C programs.
 

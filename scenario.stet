@@ -67,6 +67,7 @@ pub type Service =
   // Goes first, within the allowance. Of two priority classes, the one that's listed first wins.
   | priority
   // Deficit round robin. The number is the quantum: the bytes that the class earns in each round.
+  // It isn't a rate, and README.md says how large it may be.
   | round_robin(Quantum)
 
 // Priority traffic earns nothing in the round robin.

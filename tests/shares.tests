@@ -1,11 +1,21 @@
 // Checks what README.md says of the shares that transfers get.
 
 import random
-import ./branch { branch_with, run }
+import ./branch { branch_with, class_counts, run }
 import /scenario { Quantum, QueueLimit, Scenario, Seed, Time, TrafficClass, Transfer }
 
-// This has to say what README.md does, which is nothing.
-fn are_advised(_scenario: Scenario) -> Bool { true }
+// This has to say what README.md does.
+fn are_advised(scenario: Scenario) -> Bool {
+  var round = 0
+  for class in scenario.classes {
+    :round_robin(quantum) = class.service else continue
+    if quantum > class.queue_limit * 750 { return false }
+    round += quantum
+  }
+
+  speed_left = scenario.main.bits_per_second - scenario.calls.sum(call => call.need())
+  1s * (round * 8) / speed_left <= 200ms
+}
 
 // Each quantum has a class, with a backup that outlasts the study.
 fn with_backups(take scenario: Scenario, quanta: [Quantum], queue_limit: QueueLimit) -> Scenario {
@@ -38,6 +48,13 @@ test "large quanta can reverse the shares, and README.md rules them out" {
   expect not are_advised(scenario)
 }
 
+test "a slow round upsets the shares even with deep queues, and README.md rules it out" {
+  scenario = with_backups(branch_with(2_000_000, 0), [50_000, 100_000, 250_000], 400)
+  expect delivered(scenario, 600s).map(bytes => bytes / 1_000_000) == [2, 16, 126]
+  expect run(scenario, 600s).transfer_report(0) is some(report) and report.timeouts > 0
+  expect not are_advised(scenario)
+}
+
 test "backups get their shares to within 5%, with any quanta that README.md allows" (seed: Seed) {
   var rng = random.new(seed)
 
@@ -58,9 +75,11 @@ test "backups get their shares to within 5%, with any quanta that README.md allo
     unit = unit * 9 / 10
   }
 
-  bytes = delivered(with_backups(link, weights.map(weight => weight * unit), queue_limit), end)
+  // This counts packets, since a transfer's progress stops at one that's waiting to be resent.
+  simulation = run(with_backups(link, weights.map(weight => weight * unit), queue_limit), end)
+  packets = List.filled_by(weights.size, index => class_counts(simulation, index + 1).delivered)
   for index, weight in weights {
-    share = bytes.sum() * weight / weights.sum()
-    expect share > 0 and (bytes[index] - share).abs() <= share / 20
+    share = packets.sum() * weight / weights.sum()
+    expect share > 0 and (packets[index] - share).abs() <= share / 20
   }
 }
