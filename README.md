@@ -141,6 +141,8 @@ With no jitter, a full queue can drop the same call's packet every time. **A lit
 
 With uneven starts, even 5 ms can leave a call clear. So once a class has queue drops, a call without gaps doesn't show that it's safe.
 
+**Without jitter, calls can also shut a transfer out** of an overloaded class that it shares with them. Its timeouts stay in step with the calls, so it can find the queue full at every try, for as long as they last. Beside those six calls, in a round robin class with a queue of 16, a request of 2,000 bytes delivers nothing in ten minutes. With 19,999 µs of jitter it takes 7 s. So give the calls jitter even if you only want the transfers' times.
+
 Jitter uses up playout delay, since a packet that's offered late is played no later. If the playout delay has less than an interval to spare, that much jitter causes gaps by itself, so use as much as there's room for. A class's delays count from when a packet is offered, so they leave the jitter out.
 
 **Give the standby link its own allowance.** Without `standby_allowance`, both links share `priority_allowance` and its credit, and one that suits the main link can starve the tellers on the standby. Beside 13 calls on 1 Mbit/s, 2,000 bytes take 40 s with a shared 2 Mbit/s, and 87 ms with a standby allowance of 400 kbit/s. The calls pay for that, since only five fit in it.

@@ -4,7 +4,7 @@ import ./branch { branch_with, missed, run, study_time }
 import ./sketches { watch_scenario }
 import /branchline { Simulation }
 import /network/journal { PacketEvent }
-import /scenario { Scenario, Seed, Transfer }
+import /scenario { Scenario, Seed, Time, Transfer }
 import /traffic/listener { Gap }
 
 test "without jitter, one of six calls takes all the loss, whatever the seed" (seed: Seed) {
@@ -14,6 +14,23 @@ test "without jitter, one of six calls takes all the loss, whatever the seed" (s
 test "with jitter, six calls share the loss on a line that has room for five" {
   scenario = Scenario { ..branch_with(400_000, 6, 19_999us), seed: u64(each(0..5)) }
   for count in missed(scenario) { expect 350 <= count <= 650 }
+}
+
+test "without jitter, calls that overload their class can shut a transfer out" {
+  jitter: Time = each(0s, 19_999us)
+  var scenario = branch_with(400_000, 6, jitter)
+  scenario.classes[1].queue_limit = 16
+  for index, edit call in scenario.calls {
+    (call.traffic_class, call.start, call.duration) = (1, 20ms * index / 6, 600s)
+  }
+
+  scenario.transfers = [Transfer { traffic_class: 1, start: 10s, bytes: 2000 }]
+  report = run(scenario, 600s).transfer_report(0) else panic("no transfer")
+  if jitter == 0s {
+    expect report.bytes_delivered == 0 and report.timeouts == 14
+  } else {
+    expect report.duration == 7_192_375us
+  }
 }
 
 test "twenty calls that start together overflow their queue only if they have no jitter" {
