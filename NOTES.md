@@ -1,7 +1,7 @@
 # Notes
 
 ## Open questions
-- Should a drill's end force traffic back to the main link, whatever the probes say? The drill's ticket says that traffic moves back then, but SPEC.md and rule 4 allow a return only after the required run of successful probes. Rule 4 is kept. So if the latest probes at a drill's end aren't such a run, traffic stays on the standby link until they are. That happens if one of them failed, even just one, or if the drill ends so early that too few have ended.
+None.
 
 ## Rules that must always hold
 1. No packet goes missing: each is delivered, dropped, queued or in flight.
