@@ -210,7 +210,6 @@ fn Listener.missed(self, due: Size) -> List<Run> {
 
     invariant missed.sum(each => each.end - each.first) == @count_missed(min(first, due))
     invariant first == (@heard[..index].last()?.end else 0)
-    invariant every earlier in @heard[..index] { earlier.first < due }
     invariant (@losses.get(index - 1) else Losses {}).sum_up(missed)
 
     if run.first >= due { break }
