@@ -179,7 +179,7 @@ The rules rely on two things that are only tested: that each packet has the clas
 - **No packet begins to be sent on the main link during a drill.** A drill changes no move before its start, and one of no length changes none at all. That the other results are unchanged in those two cases is only tested.
 - **Busy classes share the line in proportion to their quanta.** While two round robin classes both have packets queued, neither gets ahead of the other by as much as one round plus a 1,500-byte packet for each. That says nothing of a class whose queue empties.
 - **A call's gaps are exactly the speech that wasn't delivered in time to be played,** with any jitter. Neighboring gaps are joined, and `packets_due`, `packets_missed`, `silence` and `longest_gap` are exact. For a call that's blocked, cut or hung up, they cover just the packets that were to be played before then. That the phone offers each packet, at the time that was drawn for it, is only tested.
-- **A call's totals are exactly its full report's,** and there are none for a call that doesn't exist. Reading them, or the counts of outcomes, changes nothing. It takes at most 100 of the steps that Stet counts, each about one turn of a loop, however many gaps or calls there are. The time itself is only tested.
+- **A call's totals are exactly its full report's,** and there are none for a call that doesn't exist. Reading them, or the counts of outcomes, changes nothing. That it's quick, however many gaps or calls there are, is only tested.
 - **The calls in progress never need more than the budget of the link in use,** after each run, whenever time passes, and whenever a phone speaks.
 - **Every call has one outcome, which never changes once it has ended.** After each run, every call whose start has come has started or been blocked, and none is still in progress at the end of its duration. A call is completed only at that end, blocked only at its start, and cut only in between. `outcome_report` counts just those outcomes. That a call offers no packet once it's blocked, cut or hung up is only tested.
 - **A caller hangs up just when the reported gaps say so:** at the first microsecond in which they fill the patience's `silence` within its `window`, unless the call has ended by then. A call that reaches its end in that microsecond is completed, and one that would be cut in it has hung up.
@@ -208,7 +208,7 @@ The tests in tests/ generate small, crowded scenarios, and work out the right an
 - queues.tests compares each drop and each choice of a packet with those of plain queues.
 - calls.tests compares each call's outcome and report with a plain switchboard's, and checks that phones stop with their calls.
 
-The rule for the burst and the queue is only tested too. sizing.tests follows it in 2,000 drawn studies on links of 64 kbit/s to 10 Mbit/s, with no allowance or playout delay to spare. So are the limits on quanta, which shares.tests tries in 200.
+The rule for the burst and the queue is only tested too. sizing.tests follows it in about 2,000 drawn studies on links of 64 kbit/s to 10 Mbit/s, with no allowance or playout delay to spare. So are the limits on quanta, which shares.tests tries in about 200.
 
 jitter.tests, allowances.tests, budgets.tests, patience.tests, drills.tests, probes.tests and totals.tests have the owner's worked examples, and test/hosts.sh runs the C programs.
 

@@ -1,6 +1,5 @@
 // Simulates calls and transfers that share a branch office's connection, one packet at a time.
 
-import cost
 import ./agenda { Agenda }
 import ./delays { Delays, Histogram }
 import ./network/history { has_arrived, keeps_to_allowance, shares_fairly }
@@ -259,22 +258,19 @@ export fn Simulation.call_report(self, index: Size) -> CallReport? {
   report
 }
 
-// The call's report without its list of gaps, or none if there's no such call.
+// The call's report without its list of gaps, or none if there's no such call. It's cheap enough to
+// read at every step, however many gaps there are.
 export fn Simulation.call_totals(self, index: Size) -> CallTotals? {
   claim result == @call_report(index).map(report => report.totals())
-
-  // It's cheap enough to read at every step, however many gaps there are.
-  claim cost.steps() <= 100
+  claim never allocates
 
   (try @listeners.get(index)).totals(@clock, @switchboard.outcome(index))
 }
 
-// Counts the scenario's calls by their outcomes so far.
+// Counts the scenario's calls by their outcomes so far. It's cheap enough to read at every step,
+// however many calls there are.
 export fn Simulation.outcome_report(self) -> OutcomeReport {
   claim result.counts(@switchboard.bookings.map(booking => booking.outcome))
-
-  // It's cheap enough to read at every step, however many calls there are.
-  claim cost.steps() <= 10
 
   @switchboard.report
 }

@@ -66,16 +66,21 @@ static void read_each_call(const branchline_Simulation *simulation) {
 }
 
 // The link has room for five of the six.
-static void test_long_calls_that_break_up(void) {
+static branchline_Scenario long_calls(branchline_Duration playout_delay) {
   for (int i = 0; i < LONG_CALLS; i++) {
     calls[i] = (branchline_Call){
       .start = 20 * MS * i / LONG_CALLS, .duration = 4 * HOURS, .packet_bytes = 200,
-      .packet_interval = 20 * MS, .playout_delay = 150 * MS, .jitter = 20 * MS - 1,
+      .packet_interval = 20 * MS, .playout_delay = playout_delay, .jitter = 20 * MS - 1,
     };
   }
   branchline_Scenario scenario = office;
   scenario.main.bits_per_second = 400000;
   scenario.calls = (branchline_CallList){.data = calls, .size = LONG_CALLS};
+  return scenario;
+}
+
+static void test_long_calls_that_break_up(void) {
+  branchline_Scenario scenario = long_calls(150 * MS);
   branchline_Simulation simulation = run_and_read(&scenario, 14401 * SECONDS, read_each_call);
 
   size_t gaps = 0;
@@ -88,6 +93,13 @@ static void test_long_calls_that_break_up(void) {
   }
   assert(gaps == 632914);
   assert(!branchline_Simulation_call_totals(&simulation, LONG_CALLS).is_some);
+  branchline_drop_Simulation(&simulation);
+}
+
+// Every gap then comes after the last packet has arrived.
+static void test_gaps_that_are_heard_late(void) {
+  branchline_Scenario scenario = long_calls(4 * HOURS);
+  branchline_Simulation simulation = run_and_read(&scenario, 8 * HOURS, read_each_call);
   branchline_drop_Simulation(&simulation);
 }
 
@@ -113,4 +125,5 @@ static void test_a_day_of_short_calls(void) {
 int main(void) {
   test_a_day_of_short_calls();
   test_long_calls_that_break_up();
+  test_gaps_that_are_heard_late();
 }
