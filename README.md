@@ -119,7 +119,7 @@ Calls that are sized like this have no gap, even if they need the whole allowanc
 - **No other priority traffic.** The calls are all in one priority class, and no transfer has priority.
 - **Healthy links.** Neither has an outage. There can be a drill, on a standby link that's no quicker than the main one.
 
-The rule is for the worst case, so less often does. Here twelve calls of a minute, with 19,999 µs of jitter and a patience of 3 s in 10 s, run beside a backup. The main link fails after 10 s, and they fall back to 1 Mbit/s. The standby allowance is 400 kbit/s, and 1.5 s is lost before traffic moves:
+The rule is for the worst case, so smaller sizes often work. Here twelve calls of a minute, with 19,999 µs of jitter and a patience of 3 s in 10 s, run beside a backup. The main link fails after 10 s, and they fall back to 1 Mbit/s. The standby allowance is 400 kbit/s, and 1.5 s is lost before traffic moves:
 
 | Standby budget | Burst | Queue | Calls kept | What each hears |
 |-|-|-|-|-|
@@ -208,7 +208,7 @@ The tests in tests/ generate small, crowded scenarios, and work out the right an
 - queues.tests compares each drop and each choice of a packet with those of plain queues.
 - calls.tests compares each call's outcome and report with a plain switchboard's, and checks that phones stop with their calls.
 
-The rule for the burst and the queue is only tested too. sizing.tests follows it in about 2,000 drawn studies on links of 64 kbit/s to 10 Mbit/s, with no allowance or playout delay to spare. So are the limits on quanta, which shares.tests tries in about 200.
+The rule for the burst and the queue is only tested too. tests/sizing.tests follows it in about 2,000 drawn studies on links of 64 kbit/s to 10 Mbit/s, with no allowance or playout delay to spare. The limits on quanta are tested in the same way, in about 200 studies in shares.tests.
 
 jitter.tests, allowances.tests, budgets.tests, patience.tests, drills.tests, probes.tests and totals.tests have the owner's worked examples, and test/hosts.sh runs the C programs.
 
