@@ -3,7 +3,7 @@
 import ./branch { branch_with, call_reports, class_counts, outcomes, run, study_time, the_outage }
 import ./sketches { watch_scenario }
 import /branchline { Simulation }
-import /scenario { Interval, Outage, Patience, Scenario, Time, max_time }
+import /scenario { Interval, Outage, Patience, Scenario, Time, Transfer, max_time }
 import /traffic/listener { Gap }
 import /traffic/outcome { OutcomeReport }
 
@@ -30,6 +30,20 @@ test "a silence that's longer than its window is refused" {
   var scenario = outage_with(3)
   scenario.calls[2].patience = Patience { silence: 1_500_001us, window: 1.5s }
   expect Simulation(scenario) fails :silence_over_window(:call(2))
+}
+
+test "a call's burst and jitter are checked before its patience, and later flows after it" {
+  var scenario = branch_with(8_000_000, 2)
+  scenario.calls[0].patience = Patience { silence: 2s, window: 1s }
+  scenario.calls[1].traffic_class = 7
+  scenario.transfers = [Transfer { traffic_class: 7, start: 0s, bytes: 2000 }]
+  expect Simulation(scenario) fails :silence_over_window(:call(0))
+
+  scenario.calls[0].jitter = 20ms
+  expect Simulation(scenario) fails :jitter_too_long(:call(0))
+
+  scenario.priority_allowance.burst_bytes = 199
+  expect Simulation(scenario) fails :packet_over_burst(:call(0))
 }
 
 test "gaps add up while they're in the window" {
