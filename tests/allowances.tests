@@ -6,7 +6,7 @@ import /branchline { Simulation }
 import /scenario { Allowance, Call, LinkName, Outage, Scenario, Transfer }
 
 test "a standby allowance keeps thirteen calls from starving a teller" {
-  var scenario = branch_with(20_000_000, 13)
+  var scenario = branch_with(calls: 13, main_speed: 20_000_000)
   scenario.main.outages = [Outage { start: 10s, duration: 100s }]
   scenario.transfers = [Transfer { traffic_class: 1, start: 20s, bytes: 2000 }]
   expect run(scenario).transfer_report(0)?.duration == 40_032_240us
@@ -24,7 +24,7 @@ fn sent_on(link: LinkName, scenario: Scenario) -> List<Duration> {
 }
 
 test "a move neither refills credit nor carries it over" {
-  var scenario = branch_with(1_000_000, 1)
+  var scenario = branch_with(calls: 1, main_speed: 1_000_000)
   scenario.main.outages = [Outage { start: 10s, duration: 5s }, Outage { start: 30s, duration: 5s }]
   scenario.priority_allowance = Allowance { bits_per_second: 0, burst_bytes: 2000 }
 
@@ -41,7 +41,7 @@ test "a move neither refills credit nor carries it over" {
 }
 
 test "a priority packet has to fit in both bursts" {
-  var scenario = branch_with(8_000_000, 1)
+  var scenario = branch_with(calls: 1)
   scenario.standby_allowance = Allowance { bits_per_second: 400_000, burst_bytes: 199 }
   expect Simulation(scenario) fails :packet_over_burst(:call(0))
 
@@ -53,7 +53,7 @@ test "a priority packet has to fit in both bursts" {
 }
 
 test "the standby link's burst limits a transfer's packets only if they have priority" {
-  var scenario = branch_with(8_000_000, 0)
+  var scenario = branch_with(calls: 0)
   scenario.standby_allowance = Allowance { bits_per_second: 400_000, burst_bytes: 1499 }
   scenario.transfers =
     [1, 0].map(traffic_class => Transfer { traffic_class, start: 0s, bytes: 2000 })

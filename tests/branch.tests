@@ -21,7 +21,7 @@ pub const usual_call = Call {
 // On the main link, it moves traffic at 11.5s and 32.02s.
 pub const the_outage = Outage { start: 10s, duration: 20s }
 
-pub fn branch_with(main_speed: LinkSpeed, call_count: Size, jitter: Time = 0s) -> Scenario {
+pub fn branch_with(calls: Size, jitter: Time = 0s, main_speed: LinkSpeed = 8_000_000) -> Scenario {
   Scenario {
     main: Link { bits_per_second: main_speed, delay: 10ms },
     standby: Link { bits_per_second: 1_000_000, delay: 10ms },
@@ -31,7 +31,7 @@ pub fn branch_with(main_speed: LinkSpeed, call_count: Size, jitter: Time = 0s) -
       TrafficClass { service: :round_robin(1500), queue_limit: 64 },
     ],
     priority_allowance: Allowance { bits_per_second: 2_000_000, burst_bytes: 8000 },
-    calls: List.filled(call_count, Call { ..usual_call, jitter }),
+    calls: List.filled(calls, Call { ..usual_call, jitter }),
   }
 }
 

@@ -7,7 +7,7 @@ import /traffic/listener { CallReport, Gap }
 import /traffic/outcome { OutcomeReport }
 
 fn branch_with_starts(starts: [Time]) -> Scenario {
-  Scenario { ..branch_with(8_000_000, 0), calls: starts.map(start => Call { ..usual_call, start }) }
+  Scenario { ..branch_with(calls: 0), calls: starts.map(start => Call { ..usual_call, start }) }
 }
 
 test "a call is blocked while the budget is full, and fits in the microsecond that another ends" {
@@ -35,7 +35,7 @@ test "a call is blocked while the budget is full, and fits in the microsecond th
 }
 
 test "a call's need is rounded up, and counts in any class" {
-  var scenario = branch_with(8_000_000, 2)
+  var scenario = branch_with(calls: 2)
   for edit call in scenario.calls { call.packet_interval = 30ms }
   scenario.calls[1].traffic_class = 1
   scenario.main.call_budget = 106_667
@@ -97,7 +97,7 @@ test "the return to the main link applies its budget too" {
 }
 
 test "a budget of 0 blocks every call that needs room, and no transfer" {
-  var scenario = branch_with(8_000_000, 2)
+  var scenario = branch_with(calls: 2)
   scenario.main.call_budget = 0
   scenario.calls[0].playout_delay = 0s
   scenario.calls[1].duration = 0s
@@ -110,7 +110,7 @@ test "a budget of 0 blocks every call that needs room, and no transfer" {
 }
 
 test "traffic that leaves and returns within one microsecond cuts nobody" {
-  var scenario = branch_with(8_000_000, 1)
+  var scenario = branch_with(calls: 1)
   scenario.main.delay = 0s
   scenario.main.outages = [Outage { start: 10s, duration: 1.5s }]
   scenario.probing.timeout = 1s
@@ -123,7 +123,7 @@ test "traffic that leaves and returns within one microsecond cuts nobody" {
 }
 
 test "a budget that's just enough changes nothing" {
-  var scenario = branch_with(400_000, 6)
+  var scenario = branch_with(calls: 6, main_speed: 400_000)
   scenario.main.outages = [the_outage]
   before = watch_scenario(scenario, 1m)
 

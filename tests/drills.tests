@@ -10,7 +10,7 @@ import /scenario { Call, Drill, LinkName, Outage, Patience, Scenario, Time, max_
 import /traffic/listener { CallReport, Gap }
 
 fn branch_with_drill(start: Time = 10s, duration: Time = 20s) -> Scenario {
-  Scenario { ..branch_with(8_000_000, 1), drill: Drill { start, duration } }
+  Scenario { ..branch_with(calls: 1), drill: Drill { start, duration } }
 }
 
 fn move_times(scenario: Scenario) -> List<Duration> {

@@ -8,17 +8,22 @@ import /scenario { Scenario, Seed, Time, Transfer }
 import /traffic/listener { Gap }
 
 test "without jitter, one of six calls takes all the loss, whatever the seed" (seed: Seed) {
-  expect missed(Scenario { ..branch_with(400_000, 6), seed }) == [0, 0, 0, 0, 0, 2989]
+  expect missed(Scenario { ..branch_with(calls: 6, main_speed: 400_000), seed })
+    == [0, 0, 0, 0, 0, 2989]
 }
 
 test "with jitter, six calls share the loss on a line that has room for five" {
-  scenario = Scenario { ..branch_with(400_000, 6, 19_999us), seed: u64(each(0..5)) }
+  scenario = Scenario {
+    ..branch_with(calls: 6, jitter: 19_999us, main_speed: 400_000),
+    seed: u64(each(0..5)),
+  }
+
   for count in missed(scenario) { expect 350 <= count <= 650 }
 }
 
 test "without jitter, calls that overload their class can shut a transfer out" {
   jitter: Time = each(0s, 19_999us)
-  var scenario = branch_with(400_000, 6, jitter)
+  var scenario = branch_with(calls: 6, jitter: jitter, main_speed: 400_000)
   scenario.classes[1].queue_limit = 16
   for index, edit call in scenario.calls {
     (call.traffic_class, call.start, call.duration) = (1, 20ms * index / 6, 600s)
@@ -34,12 +39,13 @@ test "without jitter, calls that overload their class can shut a transfer out" {
 }
 
 test "twenty calls that start together overflow their queue only if they have no jitter" {
-  expect missed(branch_with(20_000_000, 20)) == List.filled(16, 0) + List.filled(4, 3000)
-  expect missed(branch_with(20_000_000, 20, 5ms)) == List.filled(20, 0)
+  expect missed(branch_with(calls: 20, main_speed: 20_000_000))
+    == List.filled(16, 0) + List.filled(4, 3000)
+  expect missed(branch_with(calls: 20, jitter: 5ms, main_speed: 20_000_000)) == List.filled(20, 0)
 }
 
 // Each of its packets arrives 10.2ms after it's offered.
-const one_call = branch_with(8_000_000, 1, 5ms)
+const one_call = branch_with(calls: 1, jitter: 5ms)
 
 fn first_calls_offers(events: [PacketEvent]) -> List<Duration> {
   events
@@ -76,10 +82,10 @@ test "a class's delays leave jitter out" {
 }
 
 test "a slow link or other traffic doesn't change when a phone offers its packets" {
-  expect offers(branch_with(64_000, 1, 5ms)) == offers(one_call)
+  expect offers(branch_with(calls: 1, jitter: 5ms, main_speed: 64_000)) == offers(one_call)
 
   transfer = Transfer { traffic_class: 1, start: 0s, bytes: 1_000_000 }
-  expect offers(Scenario { ..branch_with(8_000_000, 2, 5ms), transfers: [transfer] })
+  expect offers(Scenario { ..branch_with(calls: 2, jitter: 5ms), transfers: [transfer] })
     == offers(one_call)
 }
 
@@ -94,7 +100,7 @@ test "running in steps doesn't change those times, and another seed does" {
 }
 
 test "a jitter has to be less than its call's packet interval" {
-  var scenario = branch_with(8_000_000, 2)
+  var scenario = branch_with(calls: 2)
   scenario.calls[1].jitter = 20ms
   expect Simulation(scenario) fails :jitter_too_long(:call(1))
 

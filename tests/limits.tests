@@ -6,7 +6,7 @@ import /traffic/listener { CallTotals, Gap }
 import /traffic/outcome { OutcomeReport }
 
 test "one priority class can starve another, whatever the allowance" {
-  var scenario = branch_with(8_000_000, 1)
+  var scenario = branch_with(calls: 1)
   scenario.classes = [64, 16].map(queue_limit => TrafficClass { service: :priority, queue_limit })
   scenario.transfers = [Transfer { traffic_class: 0, start: 0s, bytes: 30_000_000 }]
   scenario.calls[0].traffic_class = 1
@@ -19,7 +19,7 @@ test "one priority class can starve another, whatever the allowance" {
 }
 
 test "a main link that's mostly down is never left, if no two probes in a row fail" {
-  var scenario = branch_with(8_000_000, 1)
+  var scenario = branch_with(calls: 1)
   scenario.main.outages =
     List.filled_by(50, index => Outage { start: 0.1s + index * 2s, duration: 1.8s })
 
@@ -32,7 +32,7 @@ test "a main link that's mostly down is never left, if no two probes in a row fa
 }
 
 test "a completed call can end in a gap that's longer than its caller's patience" {
-  var scenario = branch_with(8_000_000, 1)
+  var scenario = branch_with(calls: 1)
   scenario.standby.outages = [Outage { start: 0s, duration: 200s }]
   scenario.main.outages = [Outage { start: 56.9s, duration: 200s }]
   scenario.calls[0].patience = Patience { silence: 3s, window: 10s }
@@ -56,7 +56,7 @@ test "a completed call can end in a gap that's longer than its caller's patience
 
 // The standby link has room for five of the six calls.
 fn crowded_drill(queue_limit: QueueLimit) -> OutcomeReport {
-  var scenario = branch_with(8_000_000, 6, 19_999us)
+  var scenario = branch_with(calls: 6, jitter: 19_999us)
   scenario.standby.bits_per_second = 400_000
   scenario.drill = Drill { start: 10s, duration: 20s }
   scenario.classes[0].queue_limit = queue_limit
@@ -75,7 +75,7 @@ test "on an overloaded link, a deeper queue makes more callers hang up" {
 
 test "a queue of one cripples a transfer on an idle line" {
   (queue_limit, duration, resent) = each((1, 147_485_500us, 4577), (2, 12_593_000us, 58))
-  var scenario = branch_with(8_000_000, 0)
+  var scenario = branch_with(calls: 0)
   scenario.classes[1].queue_limit = queue_limit
   scenario.transfers = [Transfer { traffic_class: 1, start: 0s, bytes: 10_000_000 }]
 
@@ -84,7 +84,7 @@ test "a queue of one cripples a transfer on an idle line" {
 }
 
 test "a transfer can wait a minute for its timeout after the links are back" {
-  var scenario = branch_with(8_000_000, 0)
+  var scenario = branch_with(calls: 0)
   scenario.main.outages = [Outage { start: 0s, duration: 64s }]
   scenario.standby.outages = scenario.main.outages
   scenario.transfers = [Transfer { traffic_class: 1, start: 0s, bytes: 2000 }]

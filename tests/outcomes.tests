@@ -6,7 +6,7 @@ import /scenario { Call }
 import /traffic/outcome { OutcomeReport }
 
 test "a call is in progress from its start until its last packet's interval is over" {
-  var scenario = branch_with(8_000_000, 0)
+  var scenario = branch_with(calls: 0)
   scenario.calls = [Call { ..usual_call, start: 1s, duration: 9.99s }]
   expect outcomes(run(scenario, 1s - 1us)) == [:not_started]
   expect outcomes(run(scenario, 1s)) == [:in_progress]
@@ -15,13 +15,13 @@ test "a call is in progress from its start until its last packet's interval is o
 }
 
 test "a completed call's last packets are still played" {
-  scenario = branch_with(8_000_000, 1)
+  scenario = branch_with(calls: 1)
   expect run(scenario, 1m).call_report(0)?.packets_due == 2993
   expect run(scenario).call_report(0)?.packets_due == 3000
 }
 
 test "the calls are counted by outcome, and none has started in a new simulation" {
-  var scenario = branch_with(8_000_000, 3)
+  var scenario = branch_with(calls: 3)
   scenario.calls.push(Call { ..usual_call, duration: 0s })
   scenario.calls.append(List.filled(2, Call { ..usual_call, start: 1us }))
   expect Simulation(scenario).outcome_report() == OutcomeReport { not_started: 6 }

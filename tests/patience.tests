@@ -8,7 +8,7 @@ import /traffic/listener { Gap }
 import /traffic/outcome { OutcomeReport }
 
 fn outage_with(call_count: Size) -> Scenario {
-  var scenario = branch_with(8_000_000, call_count)
+  var scenario = branch_with(calls: call_count)
   scenario.main.outages = [the_outage]
   scenario
 }
@@ -33,7 +33,7 @@ test "a silence that's longer than its window is refused" {
 }
 
 test "a call's burst and jitter are checked before its patience, and later flows after it" {
-  var scenario = branch_with(8_000_000, 2)
+  var scenario = branch_with(calls: 2)
   scenario.calls[0].patience = Patience { silence: 2s, window: 1s }
   scenario.calls[1].traffic_class = 7
   scenario.transfers = [Transfer { traffic_class: 7, start: 0s, bytes: 2000 }]
@@ -47,7 +47,7 @@ test "a call's burst and jitter are checked before its patience, and later flows
 }
 
 test "gaps add up while they're in the window" {
-  var scenario = branch_with(8_000_000, 2)
+  var scenario = branch_with(calls: 2)
   scenario.main.outages = [10.1s, 12.1s, 14.1s].map(start => Outage { start, duration: 400ms })
   scenario.calls[0].patience = Patience { silence: 1s, window: 5s }
   scenario.calls[1].patience = Patience { silence: 1s, window: 4s }
@@ -80,7 +80,7 @@ test "a caller who hangs up frees room before the budget is applied, however it'
 }
 
 fn twelve_calls() -> Scenario {
-  var scenario = branch_with(8_000_000, 12, 19_999us)
+  var scenario = branch_with(calls: 12, jitter: 19_999us)
   for edit call in scenario.calls { call.patience = Patience { silence: 3s, window: 10s } }
   scenario.main.outages = [Outage { start: 10s, duration: 100s }]
   scenario.standby.bits_per_second = 400_000
@@ -124,7 +124,7 @@ test "a call that reaches its end is completed, though the patience runs out jus
 
 test "a patience that's a microsecond from running out for an hour changes nothing" {
   // Every other packet is lost, so each window has just half a minute of silence.
-  var scenario = branch_with(8_000_000, 1)
+  var scenario = branch_with(calls: 1)
   scenario.calls[0].duration = 1h
   scenario.calls[0].packet_interval = 1s
   scenario.main.outages = List.filled_by(1800, index => Outage { start: index * 2s, duration: 1ms })
@@ -140,7 +140,7 @@ test "a patience that's a microsecond from running out for an hour changes nothi
 }
 
 test "a patience can be at either end of its range, in the longest call" {
-  var scenario = branch_with(8_000_000, 1)
+  var scenario = branch_with(calls: 1)
   scenario.main.outages = [Outage { start: 0s, duration: max_time }]
   scenario.probing.interval = max_time
   silence: Interval = each(1us, max_time)

@@ -7,7 +7,7 @@ import /traffic/listener { CallReport }
 
 // The standby link has room for only one of the two calls.
 fn branch_with_timeout(timeout: Time, main_delay: Time = 10ms) -> Scenario {
-  var scenario = branch_with(8_000_000, 2)
+  var scenario = branch_with(calls: 2)
   (scenario.probing.timeout, scenario.main.delay) = (timeout, main_delay)
   scenario.standby.call_budget = 80_000
   scenario

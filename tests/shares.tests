@@ -37,19 +37,20 @@ fn delivered(scenario: Scenario, end: Time) -> List<Int> {
 }
 
 test "small quanta give their shares, and README.md allows them" {
-  scenario = with_backups(branch_with(8_000_000, 0), [1500, 3000, 7500], 64)
+  scenario = with_backups(branch_with(calls: 0), [1500, 3000, 7500], 64)
   expect delivered(scenario, 600s) == [73_000_000, 145_997_080, 364_992_700]
   expect are_advised(scenario)
 }
 
 test "large quanta can reverse the shares, and README.md rules them out" {
-  scenario = with_backups(branch_with(8_000_000, 0), [50_000, 100_000, 250_000], 64)
+  scenario = with_backups(branch_with(calls: 0), [50_000, 100_000, 250_000], 64)
   expect delivered(scenario, 600s) == [89_998_780, 43_192_640, 450_550_160]
   expect not are_advised(scenario)
 }
 
 test "a slow round upsets the shares even with deep queues, and README.md rules it out" {
-  scenario = with_backups(branch_with(2_000_000, 0), [50_000, 100_000, 250_000], 400)
+  scenario =
+    with_backups(branch_with(calls: 0, main_speed: 2_000_000), [50_000, 100_000, 250_000], 400)
   expect delivered(scenario, 600s).map(bytes => bytes / 1_000_000) == [2, 16, 126]
   expect run(scenario, 600s).transfer_report(0) is some(report) and report.timeouts > 0
   expect not are_advised(scenario)
@@ -64,7 +65,8 @@ test "backups get their shares to within 5%, with any quanta that README.md allo
   queue_limit = 8 + rng.below(8 << rng.below(5))
   packet_time = 12_000s / speed
   end: Time = packet_time * 20_000
-  var link = branch_with(speed, min(rng.below(4), speed / 160_000), 19_999us)
+  call_count = min(rng.below(4), speed / 160_000)
+  var link = branch_with(calls: call_count, jitter: 19_999us, main_speed: speed)
   for edit call in link.calls { call.duration = end }
   link.main.delay = min(packet_time * rng.below(queue_limit + 1) / 4, 100ms)
 

@@ -36,7 +36,7 @@ fn sending_time(scenario: Scenario, bytes: Size) -> Duration {
 
 // The calls need the standby link's whole allowance, beside a backup.
 fn rehearsal(speed: LinkSpeed, call_count: Size) -> Scenario {
-  var scenario = branch_with(8_000_000, call_count, 19_999us)
+  var scenario = branch_with(calls: call_count, jitter: 19_999us)
   for edit call in scenario.calls { call.patience = Patience { silence: 3s, window: 10s } }
   scenario.standby = Link { bits_per_second: speed, delay: 40ms, call_budget: call_count * 80_000 }
   scenario.transfers = [Transfer { traffic_class: 1, start: 0s, bytes: 30_000_000 }]
@@ -99,7 +99,8 @@ fn pick<T: Owned + Copy>(edit rng: random.Rng, choices: [T]) -> T {
 // some of the phones need, and is its whole allowance. It's often most of the link's speed.
 fn drawn_study(edit rng: random.Rng) -> Scenario {
   speed = pick(edit rng, speeds)
-  var scenario = branch_with(min(speed * pick(edit rng, [1, 2, 30]), 10_000_000), 0)
+  var scenario =
+    branch_with(calls: 0, main_speed: min(speed * pick(edit rng, [1, 2, 30]), 10_000_000))
   scenario.standby = Link { bits_per_second: speed, delay: rng.below(50) * 1ms }
   scenario.seed = rng.next()
   scenario.transfers = List.filled_by(2, index => Transfer {

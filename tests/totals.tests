@@ -11,7 +11,7 @@ fn with_one_gap(outcome: Outcome, packets_due: Int, missed: Int, silence: Durati
 }
 
 test "a call's totals grow with its gap, until its caller hangs up" {
-  var scenario = branch_with(8_000_000, 2)
+  var scenario = branch_with(calls: 2)
   scenario.main.outages = [the_outage]
   scenario.calls[1].patience = Patience { silence: 1s, window: 1s }
 
@@ -37,7 +37,7 @@ test "a call's totals grow with its gap, until its caller hangs up" {
 }
 
 test "the totals are the report's, though packets are overtaken and come long before they're played" {
-  var scenario = branch_with(400_000, 6, 19_999us)
+  var scenario = branch_with(calls: 6, jitter: 19_999us, main_speed: 400_000)
   (scenario.standby.bits_per_second, scenario.standby.delay) = (300_000, 2s)
   scenario.main.outages = [the_outage]
   for edit call in scenario.calls { call.playout_delay = 20s }
