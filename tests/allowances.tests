@@ -1,7 +1,7 @@
 // Worked examples of a standby link that has its own allowance.
 
-import ./branch { branch_with, missed, run, usual_call }
-import ./sketches { watch_scenario }
+import ./branch { branch_with, usual_call }
+import ./runs { missed, run, watch }
 import /branchline { Simulation }
 import /scenario { Allowance, Call, LinkName, Outage, Scenario, Transfer }
 
@@ -18,7 +18,7 @@ test "a standby allowance keeps thirteen calls from starving a teller" {
 
 // When call 0's packets are sent on a link.
 fn sent_on(link: LinkName, scenario: Scenario) -> List<Duration> {
-  watch_scenario(scenario, 50s).events
+  watch(scenario, 50s).events
     .filter(event => event.packet.flow == :call(0) and event.stage == :sent(link))
     .map(event => event.at)
 }

@@ -1,12 +1,6 @@
 // The branch that the owner's worked examples start from.
 
-import /branchline { Simulation }
-import /network/line { PacketCounts }
 import /scenario { Allowance, Call, Link, LinkSpeed, Outage, Probing, Scenario, Time, TrafficClass }
-import /traffic/listener { CallReport, CallTotals }
-import /traffic/outcome { Outcome }
-
-pub const study_time: Time = 100s
 
 // It takes 80,000 bits a second.
 pub const usual_call = Call {
@@ -33,38 +27,4 @@ pub fn branch_with(calls: Size, jitter: Time = 0s, main_speed: LinkSpeed = 8_000
     priority_allowance: Allowance { bits_per_second: 2_000_000, burst_bytes: 8000 },
     calls: List.filled(calls, Call { ..usual_call, jitter }),
   }
-}
-
-pub fn run(scenario: Scenario, end: Time = study_time) -> Simulation {
-  var simulation = Simulation(scenario)
-  simulation.run_until(end)
-  simulation
-}
-
-// How many packets each call has missed.
-pub fn missed(scenario: Scenario, end: Time = study_time) -> List<Int> {
-  simulation = run(scenario, end)
-  List.filled_by(scenario.calls.size, index => {
-    simulation.call_report(index)?.packets_missed else panic("no call")
-  })
-}
-
-pub fn call_reports(simulation: Simulation) -> List<CallReport> {
-  var reports = List<CallReport>()
-  while simulation.call_report(reports.size) is some(report) { reports.push(report) }
-  reports
-}
-
-pub fn reported_totals(simulation: Simulation, index: Size) -> CallTotals? {
-  CallReport { packets_due, packets_missed, silence, longest_gap, outcome, .. } =
-    try simulation.call_report(index)
-  CallTotals { packets_due, packets_missed, silence, longest_gap, outcome }
-}
-
-pub fn outcomes(simulation: Simulation) -> List<Outcome> {
-  call_reports(simulation).map(report => report.outcome)
-}
-
-pub fn class_counts(simulation: Simulation, class: Size) -> PacketCounts {
-  simulation.class_report(class)?.packets else panic("no class")
 }

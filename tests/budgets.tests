@@ -1,7 +1,7 @@
 // Worked examples of links that admit only the calls that fit.
 
-import ./branch { branch_with, call_reports, class_counts, outcomes, run, the_outage, usual_call }
-import ./sketches { watch_scenario }
+import ./branch { branch_with, the_outage, usual_call }
+import ./runs { call_reports, class_counts, outcomes, run, watch }
 import /scenario { Call, Outage, Scenario, Time, Transfer }
 import /traffic/listener { CallReport, Gap }
 import /traffic/outcome { OutcomeReport }
@@ -125,11 +125,11 @@ test "traffic that leaves and returns within one microsecond cuts nobody" {
 test "a budget that's just enough changes nothing" {
   var scenario = branch_with(calls: 6, main_speed: 400_000)
   scenario.main.outages = [the_outage]
-  before = watch_scenario(scenario, 1m)
+  before = watch(scenario, 1m)
 
   (scenario.main.call_budget, scenario.standby.call_budget) = (480_000, Int.max_value())
   scenario.calls[5].rank = 1
-  after = watch_scenario(scenario, 1m)
+  after = watch(scenario, 1m)
   expect after.events == before.events
   expect call_reports(after.simulation) == call_reports(before.simulation)
 }

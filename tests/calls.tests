@@ -1,10 +1,9 @@
 // Compares how calls end in a whole simulation with a plain switchboard, which uses none of the
 // library's helpers. It's given only the moves between links, and what a watcher saw arrive.
 
-import ./branch { call_reports, outcomes, reported_totals, run }
-import ./sketches { CallSketch, Digit, Sketch, Watched, busy_time, watch_scenario }
+import ./runs { Watched, call_reports, outcomes, reported_totals, run, watch }
+import ./sketches { CallSketch, Digit, Sketch, busy_time }
 import /branchline { Simulation }
-import /network/journal { PacketEvent }
 import /scenario { Call, Interval, LinkName, Patience, Scenario, Time }
 import /traffic/listener { CallReport, Gap }
 import /traffic/outcome { Outcome, OutcomeReport }
@@ -156,7 +155,7 @@ fn is_stopped_by(outcome: Outcome, time: Duration) -> Bool {
 
 test "calls end, and are reported, just as at a plain switchboard" (crowd: Crowd, stop: Digit) {
   end: Time = each(stop * 200ms, busy_time + 2s)
-  watched = watch_scenario(crowd.scenario(), end)
+  watched = watch(crowd.scenario(), end)
   expected = plain_outcomes(watched)
   for index, outcome in expected {
     call = watched.scenario.calls[index]
@@ -191,19 +190,12 @@ fn without_limits(scenario: Scenario) -> Scenario {
   plain
 }
 
-fn offers(events: [PacketEvent], index: Size) -> List<Duration> {
-  events
-    .filter(event => event.packet.flow == :call(index))
-    .filter(event => event.stage is :queued | :dropped_by_queue)
-    .map(event => event.at)
-}
-
 test "a phone offers all its packets until its call is stopped, and none after" (crowd: Crowd) {
-  watched = watch_scenario(crowd.scenario(), busy_time)
-  plain = watch_scenario(without_limits(watched.scenario), busy_time)
+  watched = watch(crowd.scenario(), busy_time)
+  plain = watch(without_limits(watched.scenario), busy_time)
   for index, outcome in outcomes(watched.simulation) {
-    expect offers(watched.events, index)
-      == offers(plain.events, index).filter(at => not is_stopped_by(outcome, at))
+    expect watched.offer_times(:call(index))
+      == plain.offer_times(:call(index)).filter(at => not is_stopped_by(outcome, at))
   }
 }
 
@@ -211,12 +203,12 @@ test "ranks, and budgets and patience that are never used up, change nothing" (c
   var scenario = crowd.scenario()
   total = scenario.calls.sum(call => need(call))
   (scenario.main.call_budget, scenario.standby.call_budget) = (total, total)
-  plain = watch_scenario(without_limits(scenario), 2 * busy_time)
+  plain = watch(without_limits(scenario), 2 * busy_time)
   for index, report in call_reports(plain.simulation) {
     scenario.calls[index].patience = Patience { silence: report.silence + 1us, window: 1m }
   }
 
-  watched = watch_scenario(scenario, 2 * busy_time)
+  watched = watch(scenario, 2 * busy_time)
   expect watched.events == plain.events
   expect call_reports(watched.simulation) == call_reports(plain.simulation)
 }

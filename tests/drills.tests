@@ -1,9 +1,7 @@
 // Worked examples of drills on the standby link.
 
-import ./branch {
-  branch_with, call_reports, class_counts, outcomes, run, study_time, the_outage, usual_call,
-}
-import ./sketches { watch_scenario }
+import ./branch { branch_with, the_outage, usual_call }
+import ./runs { call_reports, class_counts, outcomes, run, study_time, watch, watch_in_steps }
 import /branchline { Simulation }
 import /network/prober { Switch }
 import /scenario { Call, Drill, LinkName, Outage, Patience, Scenario, Time, max_time }
@@ -19,7 +17,7 @@ fn move_times(scenario: Scenario) -> List<Duration> {
 
 // The numbers of the packets that a link carries.
 fn carried(scenario: Scenario, link: LinkName) -> List<Size> {
-  watch_scenario(scenario, study_time).events
+  watch(scenario).events
     .filter(event => event.stage == :sent(link))
     .map(event => event.packet.number)
 }
@@ -50,12 +48,7 @@ test "the standby link's budget cuts and blocks calls in a drill" {
   scenario.calls = starts.map(start => Call { ..usual_call, start })
   scenario.standby.call_budget = 160_000
 
-  step = each(study_time, 7ms)
-  var simulation = Simulation(scenario)
-  while simulation.now() < study_time {
-    simulation.run_until(min(simulation.now() + step, study_time))
-  }
-
+  simulation = watch_in_steps(scenario, each(study_time, 7ms)).simulation
   expect outcomes(simulation) == [
     :completed(60s),
     :completed(60s),
@@ -72,10 +65,10 @@ test "the standby link's budget cuts and blocks calls in a drill" {
 
 test "an outage of the main link that's well within a drill changes nothing" {
   var scenario = branch_with_drill()
-  before = watch_scenario(scenario, study_time)
+  before = watch(scenario)
 
   scenario.main.outages = [Outage { start: 12s, duration: 5s }]
-  after = watch_scenario(scenario, study_time)
+  after = watch(scenario)
   expect after.events == before.events
   expect after.simulation.switches() == before.simulation.switches()
   expect call_reports(after.simulation) == call_reports(before.simulation)

@@ -1,9 +1,8 @@
 // Worked examples of phones that don't keep perfect time.
 
-import ./branch { branch_with, missed, run, study_time }
-import ./sketches { watch_scenario }
+import ./branch { branch_with }
+import ./runs { missed, run, watch, watch_in_steps }
 import /branchline { Simulation }
-import /network/journal { PacketEvent }
 import /scenario { Scenario, Seed, Time, Transfer }
 import /traffic/listener { Gap }
 
@@ -47,15 +46,7 @@ test "twenty calls that start together overflow their queue only if they have no
 // Each of its packets arrives 10.2ms after it's offered.
 const one_call = branch_with(calls: 1, jitter: 5ms)
 
-fn first_calls_offers(events: [PacketEvent]) -> List<Duration> {
-  events
-    .filter(event => event.packet.flow == :call(0) and event.stage is :queued | :dropped_by_queue)
-    .map(event => event.at)
-}
-
-fn offers(scenario: Scenario) -> List<Duration> {
-  first_calls_offers(watch_scenario(scenario, study_time).events)
-}
+fn offers(scenario: Scenario) -> List<Duration> { watch(scenario).offer_times(:call(0)) }
 
 test "lateness doesn't add up" {
   times = offers(one_call)
@@ -90,12 +81,7 @@ test "a slow link or other traffic doesn't change when a phone offers its packet
 }
 
 test "running in steps doesn't change those times, and another seed does" {
-  var simulation = Simulation(one_call), events = List<PacketEvent>()
-  while simulation.now() < study_time {
-    simulation.watch_until(simulation.now() + 7ms, event => events.push(event))
-  }
-
-  expect first_calls_offers(events) == offers(one_call)
+  expect watch_in_steps(one_call, 7ms).offer_times(:call(0)) == offers(one_call)
   expect offers(Scenario { ..one_call, seed: 1 }) != offers(one_call)
 }
 

@@ -1,6 +1,7 @@
 // Worked examples of results that follow the rules, but could surprise a user.
 
-import ./branch { branch_with, call_reports, run }
+import ./branch { branch_with }
+import ./runs { call_reports, run }
 import /scenario { Drill, Outage, Patience, QueueLimit, TrafficClass, Transfer }
 import /traffic/listener { CallTotals, Gap }
 import /traffic/outcome { OutcomeReport }

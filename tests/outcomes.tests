@@ -1,6 +1,7 @@
 // Worked examples of how calls end.
 
-import ./branch { branch_with, outcomes, run, usual_call }
+import ./branch { branch_with, usual_call }
+import ./runs { outcomes, run }
 import /branchline { Simulation }
 import /scenario { Call }
 import /traffic/outcome { OutcomeReport }

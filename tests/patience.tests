@@ -1,7 +1,7 @@
 // Worked examples of callers who hang up.
 
-import ./branch { branch_with, call_reports, class_counts, outcomes, run, study_time, the_outage }
-import ./sketches { watch_scenario }
+import ./branch { branch_with, the_outage }
+import ./runs { call_reports, class_counts, outcomes, run, watch, watch_in_steps }
 import /branchline { Simulation }
 import /scenario { Interval, Outage, Patience, Scenario, Time, Transfer, max_time }
 import /traffic/listener { Gap }
@@ -73,8 +73,7 @@ test "a caller who hangs up frees room before the budget is applied, however it'
   expect simulation.call_report(4)?.gaps == []
   expect class_counts(simulation, 0).offered == 7150
 
-  var stepped = Simulation(scenario)
-  while stepped.now() < study_time { stepped.run_until(stepped.now() + 7ms) }
+  stepped = watch_in_steps(scenario, 7ms).simulation
   expect call_reports(stepped) == call_reports(simulation)
   expect stepped.class_report(0) == simulation.class_report(0)
 }
@@ -128,10 +127,10 @@ test "a patience that's a microsecond from running out for an hour changes nothi
   scenario.calls[0].duration = 1h
   scenario.calls[0].packet_interval = 1s
   scenario.main.outages = List.filled_by(1800, index => Outage { start: index * 2s, duration: 1ms })
-  before = watch_scenario(scenario, 2h)
+  before = watch(scenario, 2h)
 
   scenario.calls[0].patience = Patience { silence: 30s + 1us, window: 1m }
-  after = watch_scenario(scenario, 2h)
+  after = watch(scenario, 2h)
   expect after.events == before.events
   expect call_reports(after.simulation) == call_reports(before.simulation)
 

@@ -1,6 +1,7 @@
 // Worked examples of the probes' timeout.
 
-import ./branch { branch_with, call_reports, run }
+import ./branch { branch_with }
+import ./runs { call_reports, run }
 import /branchline { Simulation }
 import /scenario { Scenario, Time, Transfer }
 import /traffic/listener { CallReport }

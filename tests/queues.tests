@@ -1,7 +1,8 @@
 // Compares the queues in a whole simulation with plain ones, which use none of the library's
 // helpers. They're given only the packets that a watcher saw offered, and when each was chosen.
 
-import ./sketches { Sketch, Watched, watch, watch_scenario }
+import ./runs { Watched, watch }
+import ./sketches { Sketch }
 import /network/packet { Packet }
 import /scenario { Allowance, LinkName, TrafficClass }
 
@@ -52,23 +53,23 @@ fn PlainQueues.choose(edit self, link: LinkName, now: Duration) -> Packet {
   packet
 }
 
-fn expect_plain_queues(run: Watched) {
+fn expect_plain_queues(watched: Watched) {
   var plain = PlainQueues {
-    classes: run.scenario.classes,
-    accounts: [Account { allowance: run.scenario.priority_allowance }],
+    classes: watched.scenario.classes,
+    accounts: [Account { allowance: watched.scenario.priority_allowance }],
     waiting: [[], [], []],
     deficits: [0, 0, 0],
     turn: 2,
   }
 
-  if run.scenario.standby_allowance is some(allowance) {
+  if watched.scenario.standby_allowance is some(allowance) {
     plain.accounts.push(Account { allowance })
   }
 
-  for event in run.events {
+  for event in watched.events {
     class = event.packet.traffic_class
     if event.stage is :queued | :dropped_by_queue {
-      has_room = plain.waiting[class].size < run.scenario.classes[class].queue_limit
+      has_room = plain.waiting[class].size < watched.scenario.classes[class].queue_limit
       expect (event.stage is :queued) == has_room
       if has_room { plain.waiting[class].push(event.packet) }
     }
@@ -78,7 +79,7 @@ fn expect_plain_queues(run: Watched) {
 }
 
 test "the line drops and chooses just the packets that plain queues would" (sketch: Sketch) {
-  expect_plain_queues(watch(sketch, 1m))
+  expect_plain_queues(sketch.watch(1m))
 }
 
 test "it does so with quanta of a few bytes, where most rounds send nothing" (sketch: Sketch) {
@@ -87,5 +88,5 @@ test "it does so with quanta of a few bytes, where most rounds send nothing" (sk
     if class.service is :round_robin(quantum) { class.service = :round_robin(quantum / 100) }
   }
 
-  expect_plain_queues(watch_scenario(scenario, 2s))
+  expect_plain_queues(watch(scenario, 2s))
 }

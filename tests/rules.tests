@@ -1,8 +1,8 @@
 // Tries the rules in NOTES.md on whole simulations. Each test works its answer out from the
 // scenario and from what a watcher saw, and uses none of the library's helpers.
 
-import ./branch { call_reports }
-import ./sketches { Digit, DrillSketch, Sketch, busy_time, is_down, watch, watch_scenario }
+import ./runs { call_reports, watch }
+import ./sketches { Digit, DrillSketch, Sketch, busy_time, is_down }
 import /branchline { Simulation }
 import /network/journal { PacketEvent, Stage }
 import /network/prober { Switch }
@@ -10,10 +10,10 @@ import /scenario { Allowance, Call, Flow, Link, LinkName, Scenario, Time, no_dri
 import /traffic/listener { CallReport, Gap }
 
 test "each packet is in one place, and the reports count it there" (sketch: Sketch, end: Digit) {
-  run = watch(sketch, (end + 1) * 333ms)
+  watched = sketch.watch((end + 1) * 333ms)
   for class in 0..3 {
     var places = Map<(Flow, Size), Stage>()
-    for event in run.events.filter(each => each.packet.traffic_class == class) {
+    for event in watched.events.filter(each => each.packet.traffic_class == class) {
       id = (event.packet.flow, event.packet.serial)
       match event.stage {
         :queued | :dropped_by_queue => expect not places.has(id)
@@ -24,7 +24,7 @@ test "each packet is in one place, and the reports count it there" (sketch: Sket
       places[id] = event.stage
     }
 
-    counts = run.simulation.class_report(class)?.packets else panic("no class")
+    counts = watched.simulation.class_report(class)?.packets else panic("no class")
     stages = places.values()
     expect counts.offered == stages.size
     expect counts.queued == stages.count(stage => stage is :queued)
@@ -36,10 +36,10 @@ test "each packet is in one place, and the reports count it there" (sketch: Sket
 }
 
 test "every transfer finishes, just when the last of its bytes first arrives" (sketch: Sketch) {
-  run = watch(sketch, 5m)
-  for index, transfer in run.scenario.transfers {
+  watched = sketch.watch(5m)
+  for index, transfer in watched.scenario.transfers {
     var seen = Set<Size>(), bytes = 0, finished_at = 0s
-    for event in run.events {
+    for event in watched.events {
       packet = event.packet
       if packet.flow != :transfer(index) or event.stage is not :delivered { continue }
       if seen.has(packet.number) { continue }
@@ -47,7 +47,7 @@ test "every transfer finishes, just when the last of its bytes first arrives" (s
       (bytes, finished_at) = (bytes + packet.bytes - 40, event.at)
     }
 
-    report = run.simulation.transfer_report(index) else panic("no transfer")
+    report = watched.simulation.transfer_report(index) else panic("no transfer")
     expect bytes == transfer.bytes and report.bytes_delivered == bytes
     expect report.duration == finished_at - transfer.start
     expect report.packets_sent - report.packets_resent == seen.size
@@ -55,18 +55,18 @@ test "every transfer finishes, just when the last of its bytes first arrives" (s
 }
 
 test "priority traffic keeps to its allowance in every stretch of time" (sketch: Sketch) {
-  run = watch(sketch)
+  watched = sketch.watch()
   var others_queued = 0, ahead_of_others = List<PacketEvent>()
-  for event in run.events {
-    if run.scenario.classes[event.packet.traffic_class].service is not :priority {
+  for event in watched.events {
+    if watched.scenario.classes[event.packet.traffic_class].service is not :priority {
       others_queued += Int(event.stage is :queued) - Int(event.stage is :sent(_))
     } else if event.stage is :sent(_) and others_queued > 0 {
       ahead_of_others.push(event)
     }
   }
 
-  main = run.scenario.priority_allowance
-  if run.scenario.standby_allowance is some(standby) {
+  main = watched.scenario.priority_allowance
+  if watched.scenario.standby_allowance is some(standby) {
     expect_within(main, ahead_of_others.filter(event => event.stage is :sent(:main)))
     expect_within(standby, ahead_of_others.filter(event => event.stage is :sent(:standby)))
   } else {
@@ -135,9 +135,9 @@ test "traffic moves just when a run of probes or the drill says so" (
     if order.at <= busy_time and order.to != link_at(expected, order.at) { expected.push(order) }
   }
 
-  run = watch_scenario(scenario, busy_time)
-  expect run.simulation.switches() == expected
-  for event in run.events {
+  watched = watch(scenario, busy_time)
+  expect watched.simulation.switches() == expected
+  for event in watched.events {
     if event.stage is :sent(link) { expect link == link_at(expected, event.at) }
   }
 }
@@ -152,10 +152,10 @@ test "a drill changes nothing before its start, nor ever if it has no length" (
   end = if drilled.drill.duration == 0s { busy_time } else { drilled.drill.start - 1us }
   if end < 0s { return }
 
-  (expected, run) = (watch_scenario(plain, end), watch_scenario(drilled, end))
-  expect run.events == expected.events
-  expect run.simulation.switches() == expected.simulation.switches()
-  expect call_reports(run.simulation) == call_reports(expected.simulation)
+  (expected, watched) = (watch(plain, end), watch(drilled, end))
+  expect watched.events == expected.events
+  expect watched.simulation.switches() == expected.simulation.switches()
+  expect call_reports(watched.simulation) == call_reports(expected.simulation)
 }
 
 fn link_at(switches: [Switch], at: Duration) -> LinkName {
@@ -165,9 +165,9 @@ fn link_at(switches: [Switch], at: Duration) -> LinkName {
 test "the line sends as fast as its link can, and loses just what an outage catches" (
   sketch: Sketch,
 ) {
-  run = watch(sketch)
+  watched = sketch.watch()
   var queued = 0, ready_at = 0s, flights = Map<(Flow, Size), (Link, Duration, Duration)>()
-  for event in run.events {
+  for event in watched.events {
     id = (event.packet.flow, event.packet.serial)
 
     // Times can be a microsecond later than these, since the line carries fractions over.
@@ -179,7 +179,7 @@ test "the line sends as fast as its link can, and loses just what an outage catc
       }
       :sent(name) => {
         expect ready_at <= event.at <= ready_at + 1us
-        link = if name is :main { run.scenario.main } else { run.scenario.standby }
+        link = if name is :main { watched.scenario.main } else { watched.scenario.standby }
         ready_at = event.at + 8s * event.packet.bytes / link.bits_per_second
         flights[id] = (link, event.at, ready_at + link.delay)
         queued -= 1
@@ -202,7 +202,7 @@ test "a busy line keeps its speed, even where a packet takes less than a microse
 
   // The packets that have been sent since the queues were last empty.
   var queued = 0, busy_since: Duration? = none, bytes = 0
-  for event in watch_scenario(scenario, busy_time).events {
+  for event in watch(scenario, busy_time).events {
     if event.stage is :queued { queued += 1 }
     if event.stage is not :sent(_) { continue }
     first_at = busy_since else event.at
@@ -229,12 +229,9 @@ fn speech_times(call: Call) -> List<Duration> {
 }
 
 test "a phone offers each of its packets once, and late by at most its jitter" (sketch: Sketch) {
-  run = watch(sketch)
-  for index, call in run.scenario.calls {
-    offers = run.events.filter(event => {
-      event.packet.flow == :call(index) and event.stage is :queued | :dropped_by_queue
-    })
-
+  watched = sketch.watch()
+  for index, call in watched.scenario.calls {
+    offers = watched.offers(:call(index))
     times = speech_times(call)
     expect offers.size == times.size
     for number, event in offers {
@@ -248,9 +245,8 @@ test "a phone offers each of its packets once, and late by at most its jitter" (
 // How late each of a call's packets was offered.
 fn lateness(scenario: Scenario, index: Size) -> List<Duration> {
   times = speech_times(scenario.calls[index])
-  watch_scenario(scenario, 3 * busy_time).events
-    .filter(event => event.packet.flow == :call(index))
-    .filter(event => event.stage is :queued | :dropped_by_queue)
+  watch(scenario, 3 * busy_time)
+    .offers(:call(index))
     .map(event => event.at - times[event.packet.number])
 }
 
@@ -274,10 +270,10 @@ test "lateness depends only on the seed, the call's position, the packet's numbe
 test "a transfer's packets are in its class, and as large as the part that they carry" (
   sketch: Sketch,
 ) {
-  run = watch(sketch)
-  for event in run.events {
+  watched = sketch.watch()
+  for event in watched.events {
     :transfer(index) = event.packet.flow else continue
-    transfer = run.scenario.transfers[index]
+    transfer = watched.scenario.transfers[index]
     expect event.packet.traffic_class == transfer.traffic_class
     expect event.packet.bytes == min(transfer.bytes - event.packet.number * 1460, 1460) + 40
   }
@@ -285,10 +281,11 @@ test "a transfer's packets are in its class, and as large as the part that they 
 
 test "a call is silent just where a packet wasn't delivered in time" (sketch: Sketch, stop: Digit) {
   end: Time = each((stop + 1) * 330ms, busy_time + 2s)
-  run = watch(sketch, end)
-  for index, call in run.scenario.calls {
-    delivered =
-      run.events.filter(event => event.packet.flow == :call(index) and event.stage is :delivered)
+  watched = sketch.watch(end)
+  for index, call in watched.scenario.calls {
+    delivered = watched.events.filter(
+      event => event.packet.flow == :call(index) and event.stage is :delivered
+    )
     due = speech_times(call).map(at => at + call.playout_delay).filter(at => at <= end)
 
     var gaps = List<Gap>(), missed = 0, was_heard = true
@@ -304,7 +301,7 @@ test "a call is silent just where a packet wasn't delivered in time" (sketch: Sk
     }
 
     over_at = call.start + call.packet_interval * speech_times(call).size
-    expect run.simulation.call_report(index) == CallReport {
+    expect watched.simulation.call_report(index) == CallReport {
       packets_due: due.size,
       packets_missed: missed,
       silence: call.packet_interval * missed,
@@ -322,10 +319,10 @@ test "a call is silent just where a packet wasn't delivered in time" (sketch: Sk
 }
 
 test "a class's delays are those of its delivered packets" (sketch: Sketch) {
-  run = watch(sketch, 1m)
+  watched = sketch.watch(1m)
   for class in 0..3 {
     var queued_at = Map<(Flow, Size), Duration>(), delays = List<Duration>()
-    for event in run.events.filter(each => each.packet.traffic_class == class) {
+    for event in watched.events.filter(each => each.packet.traffic_class == class) {
       id = (event.packet.flow, event.packet.serial)
       if event.stage is :queued { queued_at[id] = event.at }
       if event.stage is :delivered {
@@ -333,7 +330,7 @@ test "a class's delays are those of its delivered packets" (sketch: Sketch) {
       }
     }
 
-    report = run.simulation.class_report(class) else panic("no class")
+    report = watched.simulation.class_report(class) else panic("no class")
     expect (report.delays is none) == delays.is_empty()
     summary = report.delays else continue
 
@@ -350,7 +347,7 @@ test "a class's delays are those of its delivered packets" (sketch: Sketch) {
 test "within one microsecond, packets arrive, then are offered, and then one is chosen" (
   sketch: Sketch,
 ) {
-  order = watch(sketch).events.map(
+  order = sketch.watch().events.map(
     event => (
       event.at,
       match event.stage {
@@ -371,5 +368,5 @@ test "running in steps changes nothing" (sketch: Sketch, steps: [Digit; 8]) {
   }
 
   simulation.watch_until(busy_time, event => events.push(event))
-  expect events == watch(sketch).events
+  expect events == sketch.watch().events
 }

@@ -1,7 +1,8 @@
 // Compares each transfer in a whole simulation with a plain sender, which follows NOTES.md and the
 // RFCs and uses none of the library's helpers. It's given only the deliveries that a watcher saw.
 
-import ./sketches { Sketch, Watched, is_down, watch, watch_scenario }
+import ./runs { Watched, watch }
+import ./sketches { Sketch, is_down }
 import /scenario { Link, LinkName, Scenario, Time, Transfer }
 
 data Offer { at: Duration, segment: Size }
@@ -86,16 +87,16 @@ fn PlainSender.slow_down(edit self, window: Int) {
 fn segment_count(transfer: Transfer) -> Size { transfer.bytes.ceil_div(1460) }
 
 // Returns the replies that get back to a transfer's sender, in the order that they do.
-fn replies(run: Watched, index: Size) -> List<Reply> {
+fn replies(watched: Watched, index: Size) -> List<Reply> {
   var sent_on = Map<Size, LinkName>(), arrived = Set<Size>(), held: Size = 0, found = List<Reply>()
-  for event in run.events.filter(each => each.packet.flow == :transfer(index)) {
+  for event in watched.events.filter(each => each.packet.flow == :transfer(index)) {
     if event.stage is :sent(name) { sent_on[event.packet.serial] = name }
     if event.stage is not :delivered { continue }
     arrived.add(event.packet.number)
     while arrived.has(held) { held += 1 }
 
     is_main = sent_on.get(event.packet.serial) is some(:main)
-    link = if is_main { run.scenario.main } else { run.scenario.standby }
+    link = if is_main { watched.scenario.main } else { watched.scenario.standby }
     at = event.at + link.delay
     if not is_down(link, event.at, at) {
       found.push(Reply { at, serial: event.packet.serial, held })
@@ -108,25 +109,23 @@ fn replies(run: Watched, index: Size) -> List<Reply> {
 // By then every generated transfer has finished.
 const end: Time = 5m
 
-fn expect_plain_senders(run: Watched) {
-  for index, transfer in run.scenario.transfers {
-    offers = run.events
-      .filter(each => each.packet.flow == :transfer(index))
-      .filter(each => each.stage is :queued | :dropped_by_queue)
+fn expect_plain_senders(watched: Watched) {
+  for index, transfer in watched.scenario.transfers {
+    offers = watched.offers(:transfer(index))
       .map(each => Offer { at: each.at, segment: each.packet.number })
 
     var plain = PlainSender { is_acked: List.filled(segment_count(transfer), false) }
     plain.fill_window(transfer.start)
-    for reply in replies(run, index) { plain.hear(reply) }
+    for reply in replies(watched, index) { plain.hear(reply) }
 
-    report = run.simulation.transfer_report(index) else panic("no transfer")
+    report = watched.simulation.transfer_report(index) else panic("no transfer")
     expect plain.offers == offers and plain.deadline is none
     expect report.packets_sent == offers.size and report.timeouts == plain.timeouts
   }
 }
 
 test "a sender offers just the packets that a plain one would, and when it would" (sketch: Sketch) {
-  expect_plain_senders(watch(sketch, end))
+  expect_plain_senders(sketch.watch(end))
 }
 
 test "it does so where replies often come just at its deadline" (sketch: Sketch) {
@@ -149,5 +148,5 @@ test "it does so where replies often come just at its deadline" (sketch: Sketch)
   probing.timeout = max(probing.timeout, sketch.main.delay * 100ms)  // That's the round trip.
   probing.interval = max(probing.interval, probing.timeout)
 
-  expect_plain_senders(watch_scenario(scenario, end))
+  expect_plain_senders(watch(scenario, end))
 }

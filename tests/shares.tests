@@ -1,7 +1,8 @@
 // Checks what README.md says of the shares that transfers get.
 
 import random
-import ./branch { branch_with, class_counts, run }
+import ./branch { branch_with }
+import ./runs { class_counts, run }
 import /scenario { Quantum, QueueLimit, Scenario, Seed, Time, TrafficClass, Transfer }
 
 // This has to say what README.md does.

@@ -1,7 +1,8 @@
 // Checks README.md's rule for the calls' burst and queue.
 
 import random
-import ./branch { branch_with, missed, outcomes, run, usual_call }
+import ./branch { branch_with, usual_call }
+import ./runs { missed, outcomes, run }
 import /scenario {
   Allowance, Call, Drill, Interval, Link, LinkSpeed, PacketBytes, Patience, Scenario, Seed, Time,
   Transfer,

@@ -1,7 +1,6 @@
 // Small scenarios for tests to generate. They're crowded, and their times often coincide.
 
-import /branchline { Simulation }
-import /network/journal { PacketEvent }
+import ./runs { Watched, watch }
 import /scenario {
   Allowance, Call, Drill, Interval, Link, Outage, Probing, Scenario, Seed, Time, TrafficClass,
   Transfer,
@@ -130,17 +129,7 @@ fn FlowSketch.transfer(self, index: Size) -> Transfer {
   }
 }
 
-pub data Watched { scenario: Scenario, simulation: Simulation, events: List<PacketEvent> }
-
-pub fn watch(sketch: Sketch, end: Time = busy_time) -> Watched {
-  watch_scenario(sketch.scenario(), end)
-}
-
-pub fn watch_scenario(scenario: Scenario, end: Time) -> Watched {
-  var simulation = Simulation(scenario), events = List<PacketEvent>()
-  simulation.watch_until(end, event => events.push(event))
-  Watched { scenario, simulation, events }
-}
+pub fn Sketch.watch(self, end: Time = busy_time) -> Watched { watch(@scenario(), end) }
 
 // Whether an outage covers any moment from `first` to `last`, including both.
 pub fn is_down(link: Link, first: Duration, last: Duration) -> Bool {

@@ -1,6 +1,7 @@
 // Worked examples of reading a call's totals.
 
-import ./branch { branch_with, reported_totals, run, the_outage }
+import ./branch { branch_with, the_outage }
+import ./runs { reported_totals, run }
 import /branchline { Simulation }
 import /scenario { Patience }
 import /traffic/listener { CallTotals }
