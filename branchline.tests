@@ -2,16 +2,19 @@ import ./network/journal { Stage }
 import ./scenario {
   Allowance, Call, Drill, Link, Outage, Probing, TrafficClass, Transfer, max_time,
 }
+import ./tests/branch { branch_with, usual_call }
+import ./tests/runs { run, watch }
 import ./traffic/listener { Gap }
 
 const voice = 0
 const teller = 1
 const backup = 2
 
+// The usual branch, with a slower standby link, a class for the tellers, and an allowance for just
+// three calls.
 const office = Scenario {
-  main: Link { bits_per_second: 8_000_000, delay: 10ms },
+  ..branch_with(calls: 0),
   standby: Link { bits_per_second: 800_000, delay: 40ms },
-  probing: Probing { interval: 1s, timeout: 500ms, failures_to_leave: 2, successes_to_return: 3 },
   classes: [
     TrafficClass { service: :priority, queue_limit: 20 },
     TrafficClass { service: :round_robin(4500), queue_limit: 50 },
@@ -20,26 +23,10 @@ const office = Scenario {
   priority_allowance: Allowance { bits_per_second: 240_000, burst_bytes: 3000 },
 }
 
-// It takes 80,000 bits a second.
-const minute_call = Call {
-  traffic_class: voice,
-  start: 0s,
-  duration: 1m,
-  packet_bytes: 200,
-  packet_interval: 20ms,
-  playout_delay: 150ms,
-}
-
 const large_backup = Transfer { traffic_class: backup, start: 0s, bytes: 100_000_000 }
 
 fn Scenario.with_main_down(self, start: Time, duration: Time) -> Scenario {
   Scenario { ..self, main: Link { ..@main, outages: @main.outages + [Outage { start, duration }] } }
-}
-
-fn Scenario.run(self, end: Time) -> Simulation {
-  var simulation = Simulation(self)
-  simulation.run_until(end)
-  simulation
 }
 
 fn Simulation.class(self, index: Size) -> ClassReport {
@@ -53,7 +40,7 @@ fn Simulation.transfer(self, index: Size) -> TransferReport {
 }
 
 test "a call on a healthy line has no gaps" {
-  simulation = Scenario { ..office, calls: [minute_call] }.run(2m)
+  simulation = run(Scenario { ..office, calls: [usual_call] }, 2m)
   expect simulation.call(0) == CallReport { packets_due: 3000, outcome: :completed(1m) }
   expect simulation.class(voice).packets.delivered == 3000
   expect simulation.class(voice).delays is some(delays)
@@ -64,7 +51,7 @@ test "a call on a healthy line has no gaps" {
 }
 
 test "a caller hears nothing from the start of an outage until the router falls back" {
-  simulation = Scenario { ..office, calls: [minute_call] }.with_main_down(10s, 20s).run(2m)
+  simulation = run(Scenario { ..office, calls: [usual_call] }.with_main_down(10s, 20s), 2m)
 
   // The probes at 10s and 11s time out, and those at 30s, 31s and 32s are answered.
   expect simulation.switches()
@@ -75,24 +62,24 @@ test "a caller hears nothing from the start of an outage until the router falls 
 
 test "a main link that flaps has to start its run of probes again" {
   flapping = office.with_main_down(0s, 5s).with_main_down(7s, 1ms)
-  expect flapping.run(10.02s - 1us).active_link() == :standby
-  expect flapping.run(10.02s).active_link() == :main
+  expect run(flapping, 10.02s - 1us).active_link() == :standby
+  expect run(flapping, 10.02s).active_link() == :main
 }
 
 test "nothing is heard while both links are down" {
   standby = Link { ..office.standby, outages: [Outage { start: 0s, duration: 15s }] }
-  simulation = Scenario { ..office, standby, calls: [minute_call] }.with_main_down(10s, 1h).run(2m)
+  simulation = run(Scenario { ..office, standby, calls: [usual_call] }.with_main_down(10s, 1h), 2m)
   expect simulation.call(0).gaps == [Gap { start: 10.15s, duration: 5s }]
 }
 
 test "time doesn't go back" {
-  var simulation = office.run(5s)
+  var simulation = run(office, 5s)
   simulation.run_until(1s)
   expect simulation.now() == 5s
 }
 
 test "an empty scenario runs, and has nothing to report" {
-  simulation = Scenario { ..office, classes: [] }.run(5s)
+  simulation = run(Scenario { ..office, classes: [] }, 5s)
   expect simulation.class_report(0) is none and simulation.call_report(0) is none
   expect simulation.transfer_report(0) is none
 }
@@ -101,8 +88,8 @@ test "a scenario that contradicts itself is refused" {
   probing = Probing { ..office.probing, timeout: 1s + 1us }
   expect Simulation(Scenario { ..office, probing }) fails :probe_timeout_too_long
 
-  stray = Call { ..minute_call, traffic_class: 3 }
-  expect Simulation(Scenario { ..office, calls: [minute_call, stray] }) fails :unknown_class(
+  stray = Call { ..usual_call, traffic_class: 3 }
+  expect Simulation(Scenario { ..office, calls: [usual_call, stray] }) fails :unknown_class(
     :call(1)
   )
 
@@ -110,7 +97,7 @@ test "a scenario that contradicts itself is refused" {
   expect Simulation(Scenario {
     ..office,
     priority_allowance,
-    calls: [minute_call],
+    calls: [usual_call],
   }) fails :packet_over_burst(:call(0))
 }
 
@@ -129,7 +116,7 @@ test "a transfer is refused for the same reasons as a call" {
 
 test "a small transfer takes the time to send it, plus the link's delay" {
   request = Transfer { traffic_class: teller, start: 1s, bytes: 2000 }
-  report = Scenario { ..office, transfers: [request] }.run(1m).transfer(0)
+  report = run(Scenario { ..office, transfers: [request] }, 1m).transfer(0)
   expect report == TransferReport {
     bytes_delivered: 2000,
     duration: 2080us + 10ms,
@@ -141,7 +128,7 @@ test "a small transfer takes the time to send it, plus the link's delay" {
 
 test "a packet that's delivered twice, because its reply was lost, counts once" {
   request = Transfer { traffic_class: teller, start: 0s, bytes: 960 }
-  simulation = Scenario { ..office, transfers: [request] }.with_main_down(15ms, 1ms).run(1m)
+  simulation = run(Scenario { ..office, transfers: [request] }.with_main_down(15ms, 1ms), 1m)
   expect simulation.class(teller).packets.delivered == 2
   expect simulation.transfer(0) == TransferReport {
     bytes_delivered: 960,
@@ -158,23 +145,23 @@ test "a reply in the very microsecond of the deadline is in time, and a later on
   probing = Probing { ..office.probing, timeout: 1s }
   extra_bytes = each(0, 1)
   request = Transfer { traffic_class: teller, start: 0s, bytes: 960 + extra_bytes }
-  report = Scenario { ..office, main, probing, transfers: [request] }.run(1m).transfer(0)
+  report = run(Scenario { ..office, main, probing, transfers: [request] }, 1m).transfer(0)
   expect report.timeouts == extra_bytes and report.packets_resent == extra_bytes
 }
 
 test "a backup keeps the line full, and backs off enough to lose few packets" {
-  report = Scenario { ..office, transfers: [large_backup] }.run(30s).transfer(0)
+  report = run(Scenario { ..office, transfers: [large_backup] }, 30s).transfer(0)
   capacity = 30_000_000 * 1460 / 1500
   expect capacity * 99 / 100 < report.bytes_delivered <= capacity
   expect 0 < report.packets_resent < report.packets_sent / 100
 }
 
 test "on the standby link, calls within the allowance are clear, and the rest is shared 3 to 1" {
-  call = Call { ..minute_call, start: 2s }
+  call = Call { ..usual_call, start: 2s }
   transfers =
     [teller, backup].map(traffic_class => Transfer { ..large_backup, traffic_class, start: 2s })
   simulation =
-    Scenario { ..office, calls: [call, call, call], transfers }.with_main_down(0s, 1h).run(62s)
+    run(Scenario { ..office, calls: [call, call, call], transfers }.with_main_down(0s, 1h), 62s)
 
   for index in 0..3 { expect simulation.call(index).gaps == [] }
 
@@ -189,9 +176,9 @@ test "on the standby link, calls within the allowance are clear, and the rest is
 test "a call beyond the allowance causes gaps only if other traffic wants the line" {
   has_backup = each(false, true)
   var scenario = office.with_main_down(0s, 1h)
-  scenario.calls = List.filled(4, Call { ..minute_call, start: 2s })
+  scenario.calls = List.filled(4, Call { ..usual_call, start: 2s })
   if has_backup { scenario.transfers.push(large_backup) }
-  expect scenario.run(20s).call(3).gaps.is_empty() == not has_backup
+  expect run(scenario, 20s).call(3).gaps.is_empty() == not has_backup
 }
 
 test "a watcher sees each stage of a packet" {
@@ -211,12 +198,8 @@ test "a watcher sees each stage of a packet" {
 
 // Runs a minute past `start`, and returns how long after it each packet was queued.
 fn Scenario.queued_after(self, start: Time) -> List<Duration> {
-  var simulation = Simulation(self), times = List<Duration>()
-  simulation.watch_until(start + 1m, event => {
-    if event.stage is :queued { times.push(event.at - start) }
-  })
-
-  times
+  events = watch(self, start + 1m).events
+  events.filter(event => event.stage is :queued).map(event => event.at - start)
 }
 
 // One packet more than the first window, so the last is queued when the first is acknowledged.
@@ -246,7 +229,7 @@ test "a reply goes back by the link that its packet came on, though traffic has 
   edit failing = if is_standby_down { scenario.standby } else { scenario.main }
   failing.outages.push(Outage { start: 7.055s, duration: 1ms })
 
-  simulation = scenario.run(1m)
+  simulation = run(scenario, 1m)
   expect simulation.switches().last() == Switch { at: 7.02s, to: :main }
   expect simulation.transfer(0).duration == 50ms
   expect simulation.transfer(0).timeouts == Int(is_standby_down)
@@ -255,15 +238,15 @@ test "a reply goes back by the link that its packet came on, though traffic has 
 test "a delay of many seconds is reported in full" {
   // Each of the ten packets takes 1.5s to send.
   main = Link { bits_per_second: 8000, delay: 10ms }
-  call = Call { ..minute_call, duration: 200ms, packet_bytes: 1500 }
-  delays = Scenario { ..office, main, calls: [call] }.run(1m).class(voice).delays
+  call = Call { ..usual_call, duration: 200ms, packet_bytes: 1500 }
+  delays = run(Scenario { ..office, main, calls: [call] }, 1m).class(voice).delays
   expect delays?.min == 1.51s and delays?.max == 15.01s - 180ms
   expect delays?.mean == 8.26s - 90ms
 }
 
 test "within one microsecond, a packet arrives, then a phone speaks, and then one is sent" {
   // A packet takes just as long as the phone waits between them.
-  call = Call { ..minute_call, duration: 20.4ms, packet_interval: 10.2ms }
+  call = Call { ..usual_call, duration: 20.4ms, packet_interval: 10.2ms }
   var simulation = Simulation(Scenario { ..office, calls: [call] }), seen = List<(Size, Stage)>()
   simulation.watch_until(1m, event => {
     if event.at == 10.2ms { seen.push((event.packet.number, event.stage)) }
@@ -309,7 +292,7 @@ test "the ends of every range can be simulated" {
     transfers: [Transfer { traffic_class: teller, start, bytes: 1 }],
   }
 
-  simulation = scenario.run(max_time)
+  simulation = run(scenario, max_time)
   expect simulation.class(voice).packets.offered == 1
   expect simulation.call(0).packets_due == Int(scenario.calls[0].playout_delay == 0s)
   expect simulation.transfer(0).bytes_delivered == Int(link.delay == 0s)
@@ -317,6 +300,6 @@ test "the ends of every range can be simulated" {
 
 test "the largest transfer begins like any other" {
   largest = Transfer { ..large_backup, bytes: 1 << 56 }
-  expect Scenario { ..office, transfers: [largest] }.run(200ms).transfer(0)
-    == Scenario { ..office, transfers: [large_backup] }.run(200ms).transfer(0)
+  expect run(Scenario { ..office, transfers: [largest] }, 200ms).transfer(0)
+    == run(Scenario { ..office, transfers: [large_backup] }, 200ms).transfer(0)
 }

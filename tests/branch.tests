@@ -1,4 +1,4 @@
-// The branch that the owner's worked examples start from.
+// The usual branch, which the worked examples start from.
 
 import /scenario { Allowance, Call, Link, LinkSpeed, Outage, Probing, Scenario, Time, TrafficClass }
 
