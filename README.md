@@ -90,9 +90,9 @@ out/branchline.h describes every field. Classes, calls and transfers are named b
 | `switches` | Each move between the links. Free it with `branchline_drop_SwitchList` |
 | `now`, `active_link` | The time, and the link that's in use |
 
-**At every step, as for a graph, read `call_totals` and `outcome_report`.** They take no longer as the gaps or the calls grow in number, and there's nothing to free. Keep `call_report` and `switches` for the end, since each builds its whole list every time. Six broken-up calls of 4 hours run in about a second, even if their totals are read every simulated second, but take about a minute if their reports are (hosts/c/graphs.c has that study).
+**At every step, as for a graph, read `call_totals` and `outcome_report`.** They take no longer as the gaps or the calls grow in number, and there's nothing to free. Keep `call_report` and `switches` for the end, since each builds its whole list every time. Six broken-up calls of 4 hours run in about a second, even if their totals are read every simulated second, but take about a minute if their reports are (hosts/c/tests/test_reading_speed.c has that study).
 
-A day with 1,000 calls, 100,000 teller requests and a 50 GB backup is 50 million packets, and takes about 9 s and 75 MB (hosts/c/busy_day.c). A day of 100,000 calls of 5 s, with budgets and patience, takes about 4 s (hosts/c/short_calls.c). No time can be more than `max_time`, which is 876,600 hours. Probes go on after the traffic has ended, and each is simulated, so run until the end of your study and not until that limit.
+A day with 1,000 calls, 100,000 teller requests and a 50 GB backup is 50 million packets, and takes about 9 s and 75 MB (hosts/c/tests/test_busy_day.c). A day of 100,000 calls of 5 s, with budgets and patience, takes about 4 s (hosts/c/tests/test_many_calls.c). No time can be more than `max_time`, which is 876,600 hours. Probes go on after the traffic has ended, and each is simulated, so run until the end of your study and not until that limit.
 
 ## Plan a study
 **A call has survived if it's completed.** Otherwise it ends as *blocked* if it didn't fit in the link's `call_budget` at its start, as *cut* if it lost its room later, or as *hung up* if its caller's `patience` ran out. Each comes with its time. When there isn't room for all, calls of higher `rank` come first, and then those that started earlier.

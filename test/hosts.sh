@@ -1,16 +1,16 @@
 #!/bin/sh
-# Builds the library for C, and runs the programs in hosts/c. It runs in the package's folder.
+# Builds the library for C, and runs the demo and the C tests. It runs in the package's folder.
 set -eu
 
 stet build --lib c branchline.stet -o dist/c
 
 compile() {
   cc -O2 -Wall -Wextra -Werror -iquote dist/c "hosts/c/$1.c" \
-    dist/c/branchline_rt.c dist/c/libbranchline.a -pthread -o "dist/$1"
+    dist/c/branchline_rt.c dist/c/libbranchline.a -pthread -o "dist/$(basename "$1")"
 }
 
-compile tests
-dist/tests
+compile tests/test_interface
+dist/test_interface
 
 # The outage begins at 30s, and the third probe to fail times out 1.2s later. The run of ten good
 # probes has to start again after the second outage, which ends at 75s.
@@ -33,11 +33,11 @@ grep -qx '5 of 6 calls survived: 0 blocked, 1 cut, 0 hung up.' dist/crowded.txt
 dist/fallback 1000 12 > dist/overloaded.txt
 grep -qx '4 of 12 calls survived: 0 blocked, 0 cut, 8 hung up.' dist/overloaded.txt
 
-compile busy_day
-dist/busy_day
+compile tests/test_busy_day
+dist/test_busy_day
 
-compile short_calls
-dist/short_calls
+compile tests/test_many_calls
+dist/test_many_calls
 
-compile graphs
-dist/graphs
+compile tests/test_reading_speed
+dist/test_reading_speed

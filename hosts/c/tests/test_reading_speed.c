@@ -1,13 +1,10 @@
 // Reads results every simulated second, as for a graph, and checks that this costs little.
 #include "branchline.h"
+#include "helpers.h"
 
 #include <assert.h>
 #include <stdio.h>
 #include <time.h>
-
-#define MS INT64_C(1000)
-#define SECONDS (1000 * MS)
-#define HOURS (3600 * SECONDS)
 
 enum { LONG_CALLS = 6, SHORT_CALLS = 100000 };
 
@@ -24,12 +21,6 @@ static const branchline_Scenario office = {
   .classes = {.data = &voice, .size = 1},
   .priority_allowance = {.bits_per_second = 2000000, .burst_bytes = 8000},
 };
-
-static branchline_Simulation start(const branchline_Scenario *scenario) {
-  branchline_SimulationOrProblem made = branchline_Simulation_new(scenario);
-  assert(made.kind == branchline_SimulationOrProblem_ok);
-  return made.ok;
-}
 
 // Runs the scenario with and without reading it, and returns the one that was read. They take
 // turns of a simulated minute, so that a busy machine slows both alike.
@@ -108,7 +99,7 @@ static void read_the_counts(const branchline_Simulation *simulation) {
   assert(counts.not_started + counts.in_progress + counts.completed == SHORT_CALLS);
 }
 
-static void test_a_day_of_short_calls(void) {
+static void test_counting_a_days_outcomes(void) {
   for (int i = 0; i < SHORT_CALLS; i++) {
     calls[i] = (branchline_Call){
       .start = 864 * MS * i, .duration = 5 * SECONDS, .packet_bytes = 200,
@@ -123,7 +114,7 @@ static void test_a_day_of_short_calls(void) {
 }
 
 int main(void) {
-  test_a_day_of_short_calls();
+  test_counting_a_days_outcomes();
   test_long_calls_that_break_up();
   test_gaps_that_are_heard_late();
 }

@@ -1,21 +1,16 @@
 // Runs a day of 100,000 short calls with budgets and patience, and then that many calls at once.
 #include "branchline.h"
+#include "helpers.h"
 
 #include <assert.h>
 #include <inttypes.h>
 #include <stdio.h>
 
-#define MS INT64_C(1000)
-#define SECONDS (1000 * MS)
-#define HOURS (3600 * SECONDS)
-#define OPEN (10 * HOURS)
-
-enum { OUTAGE_COUNT = 100, CALL_COUNT = 100000 };
+enum { CALL_COUNT = 100000 };
 
 static branchline_TrafficClass voice = {
   .service = {.kind = branchline_Service_priority}, .queue_limit = 32,
 };
-static branchline_Outage outages[OUTAGE_COUNT];
 static branchline_Call calls[CALL_COUNT];
 
 static const branchline_Scenario office = {
@@ -29,11 +24,10 @@ static const branchline_Scenario office = {
 };
 
 static branchline_OutcomeReport run_the_day(const branchline_Scenario *scenario) {
-  branchline_SimulationOrProblem made = branchline_Simulation_new(scenario);
-  assert(made.kind == branchline_SimulationOrProblem_ok);
-  branchline_Simulation_run_until(&made.ok, 24 * HOURS);
-  branchline_OutcomeReport report = branchline_Simulation_outcome_report(&made.ok);
-  branchline_drop_Simulation(&made.ok);
+  branchline_Simulation simulation = start(scenario);
+  branchline_Simulation_run_until(&simulation, 24 * HOURS);
+  branchline_OutcomeReport report = branchline_Simulation_outcome_report(&simulation);
+  branchline_drop_Simulation(&simulation);
 
   assert(report.completed + report.blocked + report.cut + report.hung_up == CALL_COUNT);
   printf("%" PRId64 " calls were completed, %" PRId64 " blocked, %" PRId64 " cut and %" PRId64
@@ -42,13 +36,10 @@ static branchline_OutcomeReport run_the_day(const branchline_Scenario *scenario)
 }
 
 // About 14 calls want the line at a time. The main link has room for 13, and the standby for 5.
-static void test_a_day_of_short_calls(void) {
-  for (int i = 0; i < OUTAGE_COUNT; i++) {
-    outages[i] = (branchline_Outage){.start = OPEN * i / OUTAGE_COUNT, .duration = 30 * SECONDS};
-  }
+static void test_a_day_in_which_calls_end_in_every_way(void) {
   for (int i = 0; i < CALL_COUNT; i++) {
     calls[i] = (branchline_Call){
-      .start = OPEN * i / CALL_COUNT, .duration = 5 * SECONDS, .packet_bytes = 200,
+      .start = WORKING_DAY * i / CALL_COUNT, .duration = 5 * SECONDS, .packet_bytes = 200,
       .packet_interval = 20 * MS, .playout_delay = 150 * MS, .jitter = 20 * MS - 1,
       .rank = i % 100 == 0,
       .patience = {.is_some = true,
@@ -56,7 +47,7 @@ static void test_a_day_of_short_calls(void) {
     };
   }
   branchline_Scenario scenario = office;
-  scenario.main.outages = (branchline_OutageList){.data = outages, .size = OUTAGE_COUNT};
+  scenario.main.outages = a_days_outages();
   scenario.main.call_budget = (branchline_IntOrNone){.is_some = true, .value = 13 * 80000};
   scenario.standby.call_budget = (branchline_IntOrNone){.is_some = true, .value = 5 * 80000};
 
@@ -80,6 +71,6 @@ static void test_calls_that_all_overlap(void) {
 }
 
 int main(void) {
-  test_a_day_of_short_calls();
+  test_a_day_in_which_calls_end_in_every_way();
   test_calls_that_all_overlap();
 }

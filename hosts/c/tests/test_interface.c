@@ -1,12 +1,10 @@
 // Tests what C sees of the library: the scenario going in, and reports and refusals coming out.
 #include "branchline.h"
+#include "helpers.h"
 
 #include <assert.h>
 #include <stdio.h>
 #include <string.h>
-
-#define MS INT64_C(1000)
-#define SECONDS (1000 * MS)
 
 enum { VOICE, DATA };
 
@@ -29,12 +27,6 @@ static const branchline_Call minute_call = {
   .traffic_class = VOICE, .duration = 60 * SECONDS, .packet_bytes = 200,
   .packet_interval = 20 * MS, .playout_delay = 150 * MS,
 };
-
-static branchline_Simulation start(const branchline_Scenario *scenario) {
-  branchline_SimulationOrProblem made = branchline_Simulation_new(scenario);
-  assert(made.kind == branchline_SimulationOrProblem_ok);
-  return made.ok;
-}
 
 static void test_a_call_through_an_outage(void) {
   branchline_Outage outage = {.start = 10 * SECONDS, .duration = 20 * SECONDS};
