@@ -290,7 +290,8 @@ export fn Simulation.transfer_report(self, index: Size) -> TransferReport? {
   (try @connections.get(index)).report()
 }
 
-fn earliest(time: Duration, other: Duration?) -> Duration { min(time, other else time) }
+// The time that stands for "never" when there's no work of some kind. No run gets that far.
+const not_due = max_time + 1us
 
 // Does the next thing that's due by `end`, or returns false if there's none.
 fn Simulation.step(edit self, end: Time) -> Bool {
@@ -309,33 +310,39 @@ fn Simulation.step(edit self, end: Time) -> Bool {
   // Nor does it pass while the calls are over the budget.
   claim if @clock > old @clock or (not result and end >= @clock) { (old self).keeps_to_budget() }
 
+  // When each kind of work is next due.
   landing = @line.next_landing()
-  move_at = @prober.next_time()
-  review_at = earliest(move_at, @reviews.next_time())
-  is_over_budget = not @switchboard.fits(@active_link())
-  event_at = if is_over_budget { @clock } else { earliest(review_at, @agenda.next_time()) }
-  planned_at = earliest(event_at, @alarms.next_time())
-  at = earliest(earliest(planned_at, landing?.ends_at), @line.next_send(@clock))
+  landing_at = landing?.ends_at else not_due
+  prober_at = @prober.next_time()
+  review_at = @reviews.next_time() else not_due
+  budget_at = if @switchboard.fits(@active_link()) { not_due } else { @clock }
+  event_at = @agenda.next_time() else not_due
+  alarm_at = @alarms.next_time() else not_due
+  send_at = @line.next_send(@clock) else not_due
+
+  times = [landing_at, prober_at, review_at, budget_at, event_at, alarm_at, send_at]
+  at = times.min() else not_due
   if at > end { return false }
   if at < @clock { panic("nothing is planned for the past") }
   @clock = at
 
-  // Within one instant, the budget is applied once every call has started or ended, and before any
-  // phone speaks. Alarms ring after every reply has come. Sending is last, so that it chooses among
-  // all that has been offered.
+  // These branches are the order within one microsecond.
   if landing is some(flight) and flight.ends_at == at {
     @arrive(flight.link)
-  } else if move_at == at {
+  } else if prober_at == at {
     @prober.advance(@line.wire(:main))
   } else if review_at == at {
     @review_next_call()
-  } else if is_over_budget {
+  } else if budget_at == at {
+    // Every call has now started or ended, and no phone has spoken yet.
     @switchboard.apply_budget(@active_link(), @clock)
   } else if event_at == at {
     @handle(@agenda.pop() else panic("next_time found an event"))
-  } else if planned_at == at {
+  } else if alarm_at == at {
+    // Every reply has now come.
     @check_deadline(@alarms.pop() else panic("next_time found an alarm"))
   } else {
+    // Sending is last, so that it chooses among all that has been offered.
     proof is_up_to_date(@prober, @clock)
     _ = @line.send(@active_link(), @clock)
   }
@@ -387,7 +394,7 @@ fn Simulation.review_next_call(edit self) {
     return
   }
 
-  next = earliest(end, @listeners[index].earliest_hang_up(@clock))
+  next = min(end, @listeners[index].earliest_hang_up(@clock) else end)
   if next == @clock { @switchboard.hang_up(index, @clock) } else { @reviews.add(next, index) }
 }
 
