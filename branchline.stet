@@ -1,5 +1,7 @@
 // Simulates calls and transfers that share a branch office's connection, one packet at a time.
 
+part proofs/branchline
+
 import ./agenda { Agenda }
 import ./delays { Delays, Histogram }
 import ./network/history { has_arrived, keeps_to_allowance, shares_fairly }
@@ -47,24 +49,12 @@ pub type Simulation {
   histograms: List<Histogram>,
   scenario: ProofOnly<Scenario>,
 }
-  // Its parts keep the settings of the scenario that it was given, and keep up with the clock.
+  // These are bookkeeping, from proofs/branchline.stet. The rules that users rely on follow them.
   claim every method { @scenario == old @scenario }
-  claim @line.wire(:main).link == @scenario.main and @line.wire(:standby).link == @scenario.standby
-  claim @line.classes == @scenario.classes
-  claim @line.allowances() == (@scenario.priority_allowance, @scenario.standby_allowance)
-  claim @prober.plan.main == @scenario.main and @prober.plan.probing == @scenario.probing
-  claim @prober.plan.drill == @scenario.drill
-  claim @seed == @scenario.seed
-  claim @listeners.size == @scenario.calls.size and @connections.size == @scenario.transfers.size
-  claim @switchboard.main_budget == @scenario.main.call_budget
-    and @switchboard.standby_budget == @scenario.standby.call_budget
-  claim @switchboard.bookings.size == @scenario.calls.size
-  claim every position, booking in @switchboard.bookings {
-    call = @scenario.calls[position]
-    booking.need == call.need()
-      and booking.place == Place { rank: call.rank, start: call.start, position }
-  }
-  claim @line.latest() <= @clock and @prober.has_reached(@clock)
+  claim @parts_match_scenario()
+  claim @parts_keep_time()
+  claim @has_timely_reviews()
+
   // Each packet has gone by the link that the probes and the drill had chosen at that moment.
   claim every event in @history() {
     if event.stage is :sent(link) {
@@ -88,7 +78,7 @@ pub type Simulation {
   claim shares_fairly(@history(), @scenario.classes)
   // A caller has heard just the packets that were delivered in time to be played.
   claim every index, listener in @listeners {
-    listener.call == @scenario.calls[index] and every number: Size {
+    every number: Size {
       listener.has_heard(number)
         == has_arrived(@history(), :call(index), number, listener.call.played_at(number))
     }
@@ -100,26 +90,13 @@ pub type Simulation {
         or @switchboard.outcome(index) == booking.outcome
     }
   }
-  claim every listener in @listeners { listener.weighed_at <= @clock }
-  // Calls start, complete and hang up on time. One that hasn't ended has a review before it can.
-  claim @reviews.has_nothing_before(@clock)
+  // Calls start, complete and hang up on time.
   claim every index, listener in @listeners {
-    outcome = @switchboard.bookings[index].outcome
-    listener.bears_out(outcome, @clock)
-      and if outcome is :not_started | :in_progress {
-        any at: Duration { @reviews.has(at, index) and listener.bears_out(outcome, at) }
-      }
-  }
-  claim every at: Duration {
-    every index: Size {
-      if @reviews.has(at, index) {
-        index < @listeners.size and @listeners[index].call.start <= at
-      }
-    }
+    listener.bears_out(@switchboard.bookings[index].outcome, @clock)
   }
   // A transfer has received just the segments that were delivered.
   claim every index, connection in @connections {
-    connection.transfer == @scenario.transfers[index] and every segment: Size {
+    every segment: Size {
       connection.has(segment) == has_arrived(@history(), :transfer(index), segment, max_time)
     }
   }
