@@ -1,13 +1,10 @@
-// Rules that span many calls. Each function here makes the real calls, and its claim covers every
-// run of them.
+// Rules that no one function of the library can claim. The first runs a real simulation with a
+// watcher. The others are lemmas, which say what follows from a scenario's being accepted.
 
 import ./branchline { Simulation }
-import ./network/bucket { capacity }
 import ./network/journal { PacketEvent }
-import ./network/packet { Packet, microbits_per_byte }
 import ./network/prober { ProbePlan, keeps_a_healthy_link }
-import ./network/scheduler { Scheduler }
-import ./scenario { LinkName, Scenario, Time }
+import ./scenario { Scenario, Time }
 import ./traffic/phone { offer_time }
 
 // A watcher is told the whole history that the rules are claimed of, once and in order.
@@ -47,50 +44,4 @@ pub proof fn leaves_only_for_a_reason(scenario: Scenario, now: Time) {
   }
 
   keeps_a_healthy_link(plan, plan.progress_by(now))
-}
-
-pub type Step = enqueue(Packet) | dequeue(LinkName) | wait_until(Time)
-
-// Starting from any state, and whatever arrives, the priority traffic that's sent on a link while
-// others wait is at most its burst, plus its rate for the time that has passed. If the links share
-// an allowance, that counts the traffic on both.
-pub fn keeps_to_allowance(
-  edit scheduler: Scheduler,
-  link: LinkName,
-  start: Time,
-  steps: [Step],
-) -> ProofOnly<Bool> {
-  require scheduler.buckets.on(link).spent_at <= start
-
-  claim result
-
-  spec allowance = scheduler.buckets.on(link).allowance
-  spec is_shared = scheduler.buckets.are_shared()
-  spec var bytes = 0
-  var now = start
-  for step in steps {
-    invariant scheduler.buckets.on(link).allowance == allowance
-    invariant scheduler.buckets.are_shared() == is_shared
-    invariant bytes * microbits_per_byte + scheduler.buckets.on(link).credit_at(now)
-      <= capacity(allowance) + allowance.bits_per_second * (now.micros() - start.micros())
-
-    match step {
-      :enqueue(packet) => _ = scheduler.enqueue(packet)
-      :wait_until(time) => now = max(now, time)
-      :dequeue(sent_on) => {
-        spec is_counted = scheduler.others_wait() and (sent_on == link or is_shared)
-        packet = scheduler.dequeue(sent_on, now) else continue
-        spec bytes += if is_counted and scheduler.has_priority(packet.traffic_class) {
-          packet.bytes
-        } else {
-          0
-        }
-      }
-    }
-  }
-
-  proof_only(
-    (bytes - allowance.burst_bytes) * 8 * 1s.micros()
-      <= allowance.bits_per_second * (now.micros() - start.micros())
-  )
 }
