@@ -197,7 +197,7 @@ Each of these is proved of one part of the library. That the simulation uses the
 
 The proofs of `watch_until` use two watchers, one that does nothing and one that keeps each event. They can't see your C function, which must not use the simulation.
 
-The main claims are in branchline.stet. Most of their terms are in network/history.stet, network/prober.stet, and listener.stet, patience.stet and switchboard.stet in traffic/.
+The main claims are in branchline.stet. Most of their terms are in network/history.stet, network/probe_plan.stet, and listener.stet, patience.stet and switchboard.stet in traffic/.
 
 ## What's only tested
 Besides what's named above, these are only tested: the reported delays, when a queue is full, the order of events within a microsecond, the timing and loss of acknowledgments, a sender's timeouts and what it resends, that transfers finish, that running in steps changes nothing, and that ranks, and budgets and patience that are never used up, change nothing. So is the draw: that it's even, what it depends on, and that calls and seeds don't share a pattern.

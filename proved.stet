@@ -3,7 +3,8 @@
 
 import ./branchline { Simulation }
 import ./network/journal { PacketEvent }
-import ./network/prober { ProbePlan, keeps_a_healthy_link }
+import ./network/probe_plan { ProbePlan }
+import ./network/prober { keeps_a_healthy_link }
 import ./scenario { Scenario, Time }
 import ./traffic/phone { offer_time }
 
