@@ -1,6 +1,5 @@
 // Chooses the link that traffic takes, from the main link's probes and whether a drill is on.
 
-import ./wire { Wire }
 import /scenario { LinkName, Probing }
 
 pub type Failover {
@@ -52,14 +51,4 @@ pub fn Failover.choose_link(edit self, is_in_drill: Bool) {
   } else if @successes >= @probing.successes_to_return {
     @link = :main
   }
-}
-
-// The router learns of a success when the reply comes, and of a failure at the timeout.
-pub data Probe { sent_at: Duration, known_at: Duration, succeeded: Bool }
-
-pub fn Failover.probe(self, main: Wire, sent_at: Duration) -> Probe {
-  reply_at = sent_at + main.delay * 2
-  deadline = sent_at + @probing.timeout
-  succeeded = reply_at <= deadline and main.stays_up(sent_at, reply_at)
-  Probe { sent_at, known_at: if succeeded { reply_at } else { deadline }, succeeded }
 }

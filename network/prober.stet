@@ -3,7 +3,7 @@
 
 part proofs/prober
 
-import ./failover { Failover, Probe }
+import ./failover { Failover }
 import ./probe_plan { ProbePlan }
 import ./wire { Wire, is_down }
 import /scenario { Drill, LinkName, Probing, Time, max_time, no_drill }
@@ -13,6 +13,9 @@ pub data Switch { at: Duration, to: LinkName }
 
 // How many probes have ended, and how many of the drill's edges have passed.
 pub data Progress { probes: Size = 0, edges: Size = 0 }
+
+// The router learns of a success when the reply comes, and of a failure at the timeout.
+data Probe { sent_at: Duration, known_at: Duration, succeeded: Bool }
 
 pub type Prober {
   pub readonly failover: Failover,
@@ -46,10 +49,9 @@ pub fn Prober.new(probing: Probing, drill: Drill, main: Wire) -> Prober {
   claim result.progress == Progress {}
     and result.plan == ProbePlan { main: main.link, probing, drill }
 
-  failover = Failover(probing)
   Prober {
-    failover,
-    probe: failover.probe(main, 0s),
+    failover: Failover(probing),
+    probe: send_probe(main, 0s, probing.timeout),
     drill,
     plan: proof_only(ProbePlan { main: main.link, probing, drill }),
   }
@@ -77,7 +79,8 @@ pub fn Prober.advance(edit self, main: Wire) {
   now = @next_time()
   if @probe.known_at == now {
     @failover.record(@probe.succeeded)
-    @probe = @failover.probe(main, @probe.sent_at + @failover.probing.interval)
+    probing = @failover.probing
+    @probe = send_probe(main, @probe.sent_at + probing.interval, probing.timeout)
     @progress.probes += 1
   } else {
     @progress.edges += 1
@@ -88,6 +91,16 @@ pub fn Prober.advance(edit self, main: Wire) {
   before = @failover.link
   @failover.choose_link(is_in_drill: @drill.covers(now))
   if @failover.link != before { @switches.push(Switch { at: now, to: @failover.link }) }
+}
+
+fn send_probe(main: Wire, sent_at: Duration, timeout: Time) -> Probe {
+  reply_at = sent_at + main.delay * 2
+  deadline = sent_at + timeout
+
+  // No reply is late in a scenario that's accepted, since `Scenario.validate` refuses a timeout
+  // that's shorter than the round trip. So in a simulation, only an outage makes a probe fail.
+  succeeded = reply_at <= deadline and main.stays_up(sent_at, reply_at)
+  Probe { sent_at, known_at: if succeeded { reply_at } else { deadline }, succeeded }
 }
 
 // Whether it has done nothing that wasn't due by `now`, and skipped nothing from before then.
