@@ -1,7 +1,7 @@
 // What the probes find and where traffic goes, worked out from the scenario alone. The prober is
 // proved to agree with this, and none of it runs.
 
-import ./prober { Progress, Switch }
+import ./prober { DrillStage, Progress, Switch }
 import ./wire { is_down }
 import /scenario { Drill, Link, LinkName, Probing, Time }
 
@@ -37,22 +37,25 @@ pub spec fn ProbePlan.is_in_drill(self, time: Duration) -> Bool {
   @drill.start <= time < @drill_end()
 }
 
-// A drill of no length has no edges.
-pub spec fn ProbePlan.progress_by(self, now: Time) -> Progress {
-  edges = Int(@drill.start <= now) + Int(@drill_end() <= now)
-  Progress { probes: @ended_by(now), edges: if @drill.duration == 0s { 0 } else { edges } }
+spec fn ProbePlan.drill_stage_at(self, now: Time) -> DrillStage {
+  if @drill.duration == 0s or now < @drill.start { return :not_started }
+  if now < @drill_end() { :started } else { :ended }
 }
 
-// When the latest of those probes ended, and when the latest of those edges passed.
+pub spec fn ProbePlan.progress_by(self, now: Time) -> Progress {
+  Progress { probes: @ended_by(now), drill: @drill_stage_at(now) }
+}
+
+// When the latest of those probes ended, and when the drill reached that stage.
 pub spec fn ProbePlan.probed_at(self, progress: Progress) -> Duration {
   if progress.probes == 0 { 0s } else { @known_at(progress.probes - 1) }
 }
 
 pub spec fn ProbePlan.edge_at(self, progress: Progress) -> Duration {
-  match progress.edges {
-    0 => 0s
-    1 => @drill.start
-    else => @drill_end()
+  match progress.drill {
+    :not_started => 0s
+    :started => @drill.start
+    :ended => @drill_end()
   }
 }
 
@@ -60,17 +63,19 @@ pub spec fn ProbePlan.time_of(self, progress: Progress) -> Duration {
   max(@probed_at(progress), @edge_at(progress))
 }
 
-// Leaves out the latest probe or edge. Within a microsecond, the probes come first.
+// Leaves out the latest probe, or the drill's start or end if that came after it. Within a
+// microsecond, the probes come first.
 pub spec fn ProbePlan.before(self, progress: Progress) -> Progress? {
-  if progress.edges > 0 and @probed_at(progress) <= @edge_at(progress) {
-    return Progress { ..progress, edges: progress.edges - 1 }
+  if progress.drill is not :not_started and @probed_at(progress) <= @edge_at(progress) {
+    drill: DrillStage = if progress.drill is :ended { :started } else { :not_started }
+    return Progress { ..progress, drill }
   }
 
   if progress.probes > 0 { Progress { ..progress, probes: progress.probes - 1 } } else { none }
 }
 
 pub spec fn ProbePlan.link_after(self, progress: Progress) -> LinkName {
-  decreases progress.probes + progress.edges
+  decreases progress.probes + Int(progress.drill)
 
   before = @before(progress) else return :main
   if @is_in_drill(@time_of(progress)) { return :standby }
@@ -83,7 +88,7 @@ pub spec fn ProbePlan.link_after(self, progress: Progress) -> LinkName {
 }
 
 pub spec fn ProbePlan.switches_after(self, progress: Progress) -> [Switch] {
-  decreases progress.probes + progress.edges
+  decreases progress.probes + Int(progress.drill)
 
   before = @before(progress) else return []
   earlier = @switches_after(before)

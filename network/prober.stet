@@ -11,8 +11,11 @@ import /scenario { Drill, LinkName, Probing, Time, max_time, no_drill }
 // Traffic moved from one link to the other.
 pub data Switch { at: Duration, to: LinkName }
 
-// How many probes have ended, and how many of the drill's edges have passed.
-pub data Progress { probes: Size = 0, edges: Size = 0 }
+// A drill of no length never starts.
+pub type DrillStage = not_started | started | ended
+
+// How many probes have ended, and how far the drill has got.
+pub data Progress { probes: Size = 0, drill: DrillStage = :not_started }
 
 // The router learns of a success when the reply comes, and of a failure at the timeout.
 data Probe { sent_at: Duration, known_at: Duration, succeeded: Bool }
@@ -27,10 +30,10 @@ pub type Prober {
   pub readonly plan: ProofOnly<ProbePlan>,
 }
   claim @failover.probing == @plan.probing and @plan.probing.timeout <= @plan.probing.interval
-  claim @drill == @plan.drill and @progress.edges <= if @drill.duration == 0s { 0 } else { 2 }
+  claim @drill == @plan.drill and if @drill.duration == 0s { @progress.drill is :not_started }
   // Probes and edges are taken in order of time, and the probes first.
   claim @plan.time_of(@progress) <= @next_time()
-  claim if @progress.edges > 0 { @plan.edge_at(@progress) < @probe.known_at }
+  claim if @progress.drill is not :not_started { @plan.edge_at(@progress) < @probe.known_at }
   claim @probe.sent_at == @plan.sent_at(@progress.probes)
   claim @probe.known_at == @plan.known_at(@progress.probes)
     and @probe.succeeded == @plan.succeeds(@progress.probes)
@@ -61,10 +64,10 @@ pub fn Prober.new(probing: Probing, drill: Drill, main: Wire) -> Prober {
 pub fn Prober.next_time(self) -> Duration {
   if @drill.duration == 0s { return @probe.known_at }
 
-  match @progress.edges {
-    0 => min(@probe.known_at, @drill.start)
-    1 => min(@probe.known_at, @drill.start + @drill.duration)
-    else => @probe.known_at
+  match @progress.drill {
+    :not_started => min(@probe.known_at, @drill.start)
+    :started => min(@probe.known_at, @drill.start + @drill.duration)
+    :ended => @probe.known_at
   }
 }
 
@@ -83,7 +86,7 @@ pub fn Prober.advance(edit self, main: Wire) {
     @probe = send_probe(main, @probe.sent_at + probing.interval, probing.timeout)
     @progress.probes += 1
   } else {
-    @progress.edges += 1
+    @progress.drill = if @progress.drill is :not_started { :started } else { :ended }
   }
 
   // A probe that ends in the drill's first microsecond is in the drill, so it can't bring traffic

@@ -28,7 +28,7 @@ pub proof fn drill_waits_for_its_start(plan: ProbePlan, now: Time) {
 }
 
 proof fn probes_decide_alone(plan: ProbePlan, progress: Progress) {
-  require plan.probing.timeout <= plan.probing.interval and progress.edges == 0
+  require plan.probing.timeout <= plan.probing.interval and progress.drill is :not_started
   require plan.probed_at(progress) < plan.drill.start or plan.drill.duration == 0s
 
   spec plain = ProbePlan { ..plan, drill: no_drill }
