@@ -247,9 +247,9 @@ export fn Simulation.call_totals(self, index: Size) -> CallTotals? {
 // Counts the scenario's calls by their outcomes so far. It's cheap enough to read at every step,
 // however many calls there are.
 export fn Simulation.outcome_report(self) -> OutcomeReport {
-  claim result.counts(@switchboard.bookings.map(booking => booking.outcome))
+  claim result.agrees_with(@switchboard.bookings.map(booking => booking.outcome))
 
-  @switchboard.report
+  @switchboard.counts
 }
 
 // Returns none if there's no such transfer.

@@ -44,7 +44,7 @@ pub fn OutcomeReport.add(edit self, outcome: Outcome, calls: Int) {
   }
 }
 
-pub spec fn OutcomeReport.counts(self, outcomes: [Outcome]) -> Bool {
+pub spec fn OutcomeReport.agrees_with(self, outcomes: [Outcome]) -> Bool {
   @not_started == outcomes.count(outcome => outcome is :not_started)
     and @in_progress == outcomes.count(outcome => outcome is :in_progress)
     and @completed == outcomes.count(outcome => outcome is :completed(_))

@@ -15,13 +15,16 @@ pub type Switchboard {
   pub readonly bookings: List<Booking>,
   // What the calls in progress need, in bits a second.
   load: Int = 0,
-  pub readonly report: OutcomeReport,
+  pub readonly counts: OutcomeReport,
   // The calls in progress, with the last in order on top. One that ends stays until it's popped.
   places: Heap<Place> = Heap(),
 }
+  claim every method {
+    @main_budget == old @main_budget and @standby_budget == old @standby_budget
+  }
   claim every position, booking in @bookings { booking.place.position == position }
   claim @load == total_need(@bookings)
-  claim @report.counts(@bookings.map(booking => booking.outcome))
+  claim @counts.agrees_with(@bookings.map(booking => booking.outcome))
   claim is_heap(@places.items(), is_behind)
   claim every place in @places.items() { @bookings.get(place.position)?.place == place }
   claim every booking in @bookings {
@@ -53,7 +56,7 @@ pub spec fn Switchboard.allows(self, link: LinkName, need: Int) -> Bool {
   if (if link is :main { @main_budget } else { @standby_budget }) is some(budget) { need <= budget }
 }
 
-// Whether it's as it was before, except that this call has this outcome.
+// Whether the bookings are as they were before, except that this call has this outcome.
 pub spec fn Switchboard.has_set(
   self,
   before: Switchboard,
@@ -61,8 +64,6 @@ pub spec fn Switchboard.has_set(
   outcome: Outcome,
 ) -> Bool {
   position < before.bookings.size
-    and @main_budget == before.main_budget
-    and @standby_budget == before.standby_budget
     and @bookings
       == before.bookings.with_item_at(position, Booking { ..before.bookings[position], outcome })
 }
@@ -75,7 +76,7 @@ pub fn Switchboard.new(scenario: Scenario) -> Switchboard {
       call = scenario.calls[position]
       Booking { place: Place { rank: call.rank, start: call.start, position }, need: call.need() }
     }),
-    report: OutcomeReport { not_started: scenario.calls.size },
+    counts: OutcomeReport { not_started: scenario.calls.size },
   }
 }
 
@@ -87,7 +88,7 @@ pub fn Switchboard.start(edit self, position: Size) {
 
   claim @has_set(old self, position, :in_progress)
 
-  @take_room(position)
+  @set_outcome(position, :in_progress)
 }
 
 pub fn Switchboard.complete(edit self, position: Size, now: Time) {
@@ -95,7 +96,7 @@ pub fn Switchboard.complete(edit self, position: Size, now: Time) {
 
   claim @has_set(old self, position, :completed(now))
 
-  @free_room(position, :completed(now))
+  @set_outcome(position, :completed(now))
 }
 
 pub fn Switchboard.hang_up(edit self, position: Size, now: Time) {
@@ -103,7 +104,7 @@ pub fn Switchboard.hang_up(edit self, position: Size, now: Time) {
 
   claim @has_set(old self, position, :hung_up(now))
 
-  @free_room(position, :hung_up(now))
+  @set_outcome(position, :hung_up(now))
 }
 
 pub fn Switchboard.fits(self, link: LinkName, more: Size = 0) -> Bool {
@@ -117,7 +118,6 @@ pub fn Switchboard.fits(self, link: LinkName, more: Size = 0) -> Bool {
 // each start, it turns calls away from the back until the rest fit, and then takes back, in order,
 // those that there's room for.
 pub fn Switchboard.apply_budget(edit self, link: LinkName, now: Time) {
-  claim @main_budget == old @main_budget and @standby_budget == old @standby_budget
   claim only_turns_away(old @bookings, @bookings, now)
 
   // The calls that are kept fit, and none is turned away that would fit beside those ahead of it.
@@ -146,7 +146,7 @@ pub fn Switchboard.apply_budget(edit self, link: LinkName, now: Time) {
 
     invariant every place in set_aside { are_all_ahead(@bookings, place) }
 
-    place = @free_last(now) else continue
+    place = @turn_away_last(now) else continue
     set_aside.push(place)
   }
 
@@ -161,7 +161,7 @@ pub fn Switchboard.apply_budget(edit self, link: LinkName, now: Time) {
 
     // Every call that's been kept so far is ahead of this one.
     prove need_ahead(@bookings, place) == total_need(@bookings)
-    if @fits(link, @bookings[place.position].need) { @take_room(place.position) }
+    if @fits(link, @bookings[place.position].need) { @set_outcome(place.position, :in_progress) }
   }
 }
 
@@ -182,11 +182,9 @@ spec fn are_all_ahead(bookings: [Booking], place: Place) -> Bool {
 }
 
 // Pops the last place. If its call is in progress, this blocks or cuts it, and returns the place.
-fn Switchboard.free_last(edit self, now: Time) -> Place? {
+fn Switchboard.turn_away_last(edit self, now: Time) -> Place? {
   claim match result {
     none => @bookings == old @bookings
-      and @main_budget == old @main_budget
-      and @standby_budget == old @standby_budget
     some(place) => {
       @has_set(old self, place.position, if place.start == now { :blocked(now) } else { :cut(now) })
         and (old @bookings)[place.position].place == place
@@ -195,39 +193,31 @@ fn Switchboard.free_last(edit self, now: Time) -> Place? {
     }
   }
 
-  place = @places.pop(is_behind) else panic("some call is using the budget")
-  edit booking = @bookings[place.position]
-  if booking.outcome is not :in_progress { return none }
-  booking.set_outcome(if place.start == now { :blocked(now) } else { :cut(now) }, edit @report)
-  @load -= booking.need
-  place
+  // The call ends before its place is popped, since each call in progress has to have one.
+  place = @places.peek() else panic("some call is using the budget")
+  is_in_progress = @outcome(place.position) is :in_progress
+  if is_in_progress {
+    @set_outcome(place.position, if place.start == now { :blocked(now) } else { :cut(now) })
+  }
+
+  _ = @places.pop(is_behind)
+  if is_in_progress { place } else { none }
 }
 
-fn Switchboard.take_room(edit self, position: Size) {
-  proved require @bookings.get(position)?.outcome != :in_progress
-
-  claim @has_set(old self, position, :in_progress)
-
-  edit booking = @bookings[position]
-  booking.set_outcome(:in_progress, edit @report)
-  @load += booking.need
-  @places.push(booking.place, is_behind)
-}
-
-fn Switchboard.free_room(edit self, position: Size, outcome: Outcome) {
-  proved require @bookings.get(position)?.outcome == :in_progress and outcome != :in_progress
-
+// Every change of outcome is made here, so that the counts, the load and the places follow it.
+fn Switchboard.set_outcome(edit self, position: Size, outcome: Outcome) {
   claim @has_set(old self, position, outcome)
 
   edit booking = @bookings[position]
-  booking.set_outcome(outcome, edit @report)
-  @load -= booking.need
-}
+  @counts.add(booking.outcome, -1)
+  if booking.outcome is :in_progress { @load -= booking.need }
 
-fn Booking.set_outcome(edit self, outcome: Outcome, edit report: OutcomeReport) {
-  report.add(@outcome, -1)
-  report.add(outcome, 1)
-  @outcome = outcome
+  booking.outcome = outcome
+  @counts.add(outcome, 1)
+  if outcome is :in_progress {
+    @load += booking.need
+    @places.push(booking.place, is_behind)
+  }
 }
 
 // The order is higher rank, then earlier start, then lower position.
