@@ -23,22 +23,28 @@ pub data CallReport {
 // The packets from `first` up to, but not including, `end`.
 data Run { first: Size, end: Size }
 
+// A run of packets that came in time. It keeps the losses among all the packets before it, so that
+// the totals don't have to go through the earlier runs.
+data HeardRun { first: Size, end: Size, losses: Losses }
+
 pub type Listener {
   pub readonly call: Call,
   // The packets that came in time, in order. Runs keep a long call from needing much memory.
-  heard: List<Run> = [],
-  // What was lost before each of those runs, so that the totals don't have to go through them.
-  losses: List<Losses> = [],
+  heard: List<HeardRun> = [],
   // How much of the patience's window was silent, when that was last worked out.
   recent_silence: Duration = 0s,
   pub readonly weighed_at: Time = 0s,
 }
-  claim are_in_order(@heard, 0)
-  claim @losses.size == @heard.size and are_up_to_date(@losses, @heard, @heard.size)
+  claim are_in_order(runs_of(@heard), 0)
+  claim losses_add_up(@heard, @heard.size)
   claim if @call.patience is some(patience) {
     @recent_silence.micros()
       == @silence_in(@weighed_at.micros() - patience.window.micros(), @weighed_at.micros())
   }
+
+spec fn runs_of(heard: [HeardRun]) -> [Run] {
+  heard.map(run => Run { first: run.first, end: run.end })
+}
 
 // Whether no run is empty, and each begins at least `space` after those before it end.
 spec fn are_in_order(runs: [Run], space: Int) -> Bool {
@@ -51,7 +57,9 @@ spec fn covers(runs: [Run], number: Int) -> Bool {
   any run in runs { run.first <= number < run.end }
 }
 
-pub spec fn Listener.has_heard(self, number: Int) -> Bool { covers(@heard, number) }
+pub spec fn Listener.has_heard(self, number: Int) -> Bool {
+  any run in @heard { run.first <= number < run.end }
+}
 
 pub fn Listener.new(call: Call) -> Listener {
   claim result.call == call and every number: Size { not result.has_heard(number) }
@@ -81,20 +89,21 @@ pub fn Listener.receive(edit self, number: Size, now: Time) {
 
   if now > @call.played_at(number) { return }
 
-  at = @heard.partition_point(run => run.first <= number)
-  if at > 0 and number < @heard[at - 1].end { return }
-  if at > 0 and @heard[at - 1].end == number {
-    @heard[at - 1].end += 1
+  var next = @heard.partition_point(run => run.first <= number)
+  if next > 0 and number < @heard[next - 1].end { return }
+  if next > 0 and @heard[next - 1].end == number {
+    @heard[next - 1].end += 1
   } else {
-    @heard.insert(at, Run { first: number, end: number + 1 })
-    @losses.insert(at, Losses {})
+    @heard.insert(next, HeardRun { first: number, end: number + 1, losses: @losses_before(number) })
+    next += 1
   }
 
-  // That's at most its own run, unless later packets have overtaken this one.
-  for index in at..@heard.size {
-    invariant @losses.size == @heard.size and are_up_to_date(@losses, @heard, index)
+  // Any later runs overtook this packet, and have counted it as lost until now.
+  for index in next..@heard.size {
+    invariant losses_add_up(@heard, index)
 
-    @losses[index] = losses_before(@heard[index].first, @heard[..index], @losses)
+    previous = @heard[index - 1]
+    @heard[index].losses = previous.losses.with_gap(@heard[index].first - previous.end)
   }
 }
 
@@ -199,7 +208,7 @@ fn Listener.missed(self, due: Size) -> List<Run> {
   }
 
   claim result.sum(run => run.end - run.first) == @count_missed(due)
-  claim @losses_until(due).sum_up(result)
+  claim @losses_before(due).sum_up(result)
 
   var missed = List<Run>(), first: Size = 0
   for index, run in @heard {
@@ -210,7 +219,7 @@ fn Listener.missed(self, due: Size) -> List<Run> {
 
     invariant missed.sum(each => each.end - each.first) == @count_missed(min(first, due))
     invariant first == (@heard[..index].last()?.end else 0)
-    invariant (@losses.get(index - 1) else Losses {}).sum_up(missed)
+    invariant (@heard.get(index - 1)?.losses else Losses {}).sum_up(missed)
 
     if run.first >= due { break }
     if first < run.first { missed.push(Run { first, end: run.first }) }

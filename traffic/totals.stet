@@ -24,9 +24,13 @@ pub spec fn CallReport.totals(self) -> CallTotals {
 // Of the packets before some point, how many weren't heard, and the most of those in a row.
 data Losses { total: Int = 0, longest: Int = 0 }
 
+fn Losses.with_gap(self, packets: Int) -> Losses {
+  Losses { total: @total + packets, longest: max(@longest, packets) }
+}
+
 pub fn Listener.totals(self, now: Time, outcome: Outcome) -> CallTotals {
   packets_due = @packets_due(now, outcome)
-  losses = @losses_until(packets_due)
+  losses = @losses_before(packets_due)
   CallTotals {
     packets_due,
     packets_missed: losses.total,
@@ -36,27 +40,25 @@ pub fn Listener.totals(self, now: Time, outcome: Outcome) -> CallTotals {
   }
 }
 
-fn Listener.losses_until(self, number: Size) -> Losses {
-  losses_before(number, @heard[..@runs_before(number)], @losses)
+// The losses among all the packets before that one.
+fn Listener.losses_before(self, number: Size) -> Losses {
+  last = @heard[..@runs_before(number)].last() else return Losses {}.with_gap(number)
+  last.losses.with_gap(max(number - last.end, 0))
 }
 
-// It's given the runs that begin before that packet, and what was lost before each.
-fn losses_before(number: Size, runs: [Run], losses: [Losses]) -> Losses {
-  last = runs.last() else return Losses { total: number, longest: number }
-  (before, gap) = (losses[runs.size - 1], max(number - last.end, 0))
-  Losses { total: before.total + gap, longest: max(before.longest, gap) }
-}
-
-// How many runs begin before that packet. No run is empty, so there can't be more of the others
-// than there are packets from that one on, and only so many have to be searched.
+// How many runs begin before that packet.
 fn Listener.runs_before(self, number: Size) -> Size {
   claim result <= @heard.size
     and every index, run in @heard { (index < result) == (run.first < number) }
 
+  // Reading the totals must not get slower as the gaps so far grow in number, and a search of all
+  // the runs would. So this skips the runs that have to begin before the packet. Each run holds at
+  // least one packet, which limits how many can begin at this one or after it.
   last = @heard.last() else return 0
-  skipped = (@heard.size - (last.end - number)).clamp(0, @heard.size)
+  most_later_runs = last.end - number
+  skipped = (@heard.size - most_later_runs).clamp(0, @heard.size)
   if skipped > 0 {
-    proof runs_take_room(@heard, skipped - 1)
+    proof runs_take_room(runs_of(@heard), skipped - 1)
   }
 
   skipped + @heard[skipped..].partition_point(run => run.first < number)

@@ -2,12 +2,13 @@
 
 part of listener
 
-// Whether each of the first `count` entries adds the gap before its run to the entry before it.
-spec fn are_up_to_date(losses: [Losses], runs: [Run], count: Int) -> Bool {
-  0 <= count <= min(losses.size, runs.size) and every index in 0..count {
-    before = losses.get(index - 1) else Losses {}
-    gap = runs[index].first - (runs.get(index - 1)?.end else 0)
-    losses[index].total == before.total + gap and losses[index].longest == max(before.longest, gap)
+// Whether each of the first `count` runs adds the gap before it to the previous run's losses.
+spec fn losses_add_up(heard: [HeardRun], count: Int) -> Bool {
+  0 <= count <= heard.size and every index in 0..count {
+    before = heard.get(index - 1)?.losses else Losses {}
+    gap = heard[index].first - (heard.get(index - 1)?.end else 0)
+    heard[index].losses.total == before.total + gap
+      and heard[index].losses.longest == max(before.longest, gap)
   }
 }
 
