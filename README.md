@@ -205,7 +205,7 @@ The proofs cover every scenario, however it's run, as long as the library's func
 - **Applying a budget blocks or cuts no call that would fit beside those kept ahead of it,** by rank, then start, then position.
 - **A sender slows down after a loss.** It sends only when there's room in its window, which is how many packets it may have unacknowledged. A timeout shrinks that to one. A lost packet shrinks it to half or less, or to two, unless the sender has slowed down since it sent that packet. Nothing else shrinks it, and only an acknowledgment can make it grow.
 - **A sender takes as arrived just what its acknowledgments say,** and its deadline is checked only after those that are due. The far end acknowledges nothing that it lacks, and a second copy of a packet changes nothing there.
-- **The next priority packet goes first whenever its link has credit for it.** Credit starts at a whole burst, and builds up at the allowance's full rate. A link with its own credit never pays for the other's packets.
+- **The next priority packet goes first whenever its link has credit for it.** That's the front packet of the first priority class that has any queued. Credit starts at a whole burst, and builds up at the allowance's full rate. A link with its own credit never pays for the other's packets.
 - **Each packet has the line to itself for as long as its link's speed needs,** to within a microsecond, and the line isn't then left idle while a packet waits. The packet is due after the link's delay, and is lost just if an outage touches its journey.
 - **The time that's drawn for a phone's packet is never early, and is late by at most the jitter.** In a scenario that's accepted, it's before the next packet's.
 - **To choose a packet, the turn goes round the classes at most once,** however small their quanta are.

@@ -311,12 +311,12 @@ fn Simulation.step(edit self, end: Time) -> Bool {
   } else if review_at == at {
     @review_next_call()
   } else if budget_at == at {
-    // Every call has now started or ended, and no phone has spoken yet.
+    // This microsecond's calls have all started or ended, and no phone has spoken yet.
     @switchboard.apply_budget(@active_link(), @clock)
   } else if event_at == at {
     @handle(@agenda.pop() else panic("next_time found an event"))
   } else if alarm_at == at {
-    // Every reply has now come.
+    // This microsecond's replies have all come, so a sender may now time out.
     @check_deadline(@alarms.pop() else panic("next_time found an alarm"))
   } else {
     // Sending is last, so that it chooses among all that has been offered.
