@@ -89,7 +89,7 @@ pub fn Listener.receive(edit self, number: Size, now: Time) {
 
   if now > @call.played_at(number) { return }
 
-  var next = @heard.partition_point(run => run.first <= number)
+  var next = @runs_before(number + 1)
   if next > 0 and number < @heard[next - 1].end { return }
   if next > 0 and @heard[next - 1].end == number {
     @heard[next - 1].end += 1
